@@ -1,4 +1,5 @@
 // One part's order, and what a supplier's answers tell us about it.
+import json { Json }
 
 pub type Supplier = a | b
 pub type Quantity = Int where it >= 1, "must be at least 1"
@@ -24,6 +25,7 @@ pub table State | may_stand: Bool | is_lost: Bool {
 
 // What a supplier says of an order.
 pub type Status = pending | confirmed | unavailable | canceled | no_such_order
+pub Status is Json
 
 // A supplier acts on an order within this time of its being sent, or never.
 pub const arrival_time = 30s
