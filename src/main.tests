@@ -1,11 +1,90 @@
-// These tests run the real main on a simulated machine.
-import server/scenarios { CommandResult, run_command }
+// These tests run the real main against fake suppliers, on a simulated network, disk and clock.
+import server/scenarios {
+  CommandResult, Peers, checkpoint, peer_address, run_command, set_peer, start_command, wait,
+}
+import ./fake_suppliers { FakeSuppliers }
 
-with scenarios
+with scenarios, Peers = FakeSuppliers {}
 
-test "a file that's missing is refused" {
-  scenarios.run(main, autostart: false, () => {
+const header = "repair,part,quantity,supplier\n"
+const command = "repairs.csv"
+
+// Runs a story on a machine whose file of repairs has these rows.
+fn with_repairs(rows: [Text], story: fn()) {
+  settings: [Str] = [
+    "SUPPLIER_A_URL={peer_address("a")}",
+    "SUPPLIER_A_TOKEN=token-a",
+    "SUPPLIER_B_URL={peer_address("b")}",
+    "SUPPLIER_B_TOKEN=token-b",
+  ]
+  file = header + rows.join("\n")
+  scenarios.run(main, autostart: false, settings: settings, files: [("repairs.csv", file)], story)
+}
+
+// The suppliers' own view, as "part status" for each order that they have, sorted.
+fn at_suppliers() -> List<Text> {
+  now = Clock.now()
+  Peers.orders.map((_, order) => "{order.part} {order.status(now)}").sorted()
+}
+
+// ## Placing orders
+
+test "each part is ordered from its supplier, and each repair is reported" {
+  with_repairs(["R1,belt,2,a", "R2,fan,1,a", "R1,pump,1,b"], () => {
+    expect run_command(command) == CommandResult {
+      stdout: """
+        R1: ready
+          2 x belt from a: confirmed
+          1 x pump from b: confirmed
+        R2: ready
+          1 x fan from a: confirmed
+
+        """,
+    }
+
+    expect Peers.orders.map((_, order) => "{order.supplier} {order.quantity} {order.part}").sorted()
+      == ["a 1 fan", "a 2 belt", "b 1 pump"]
+  })
+}
+
+test "orders go out together, but only 16 at a time to each supplier" {
+  var rows: List<Text> = ["R0,late belt,1,b"]
+  for i in 0..20 { rows.push("R{i / 2},late part {i},1,a") }
+  with_repairs(rows, () => {
+    process = start_command(command)
+    wait(5s)
+    expect Peers.orders.size == 17 and at_suppliers().has("late belt confirmed")
+    expect process.wait_for_exit(15s) == 0 and Peers.orders.size == 21
+  })
+}
+
+test "an order that's refused isn't tried again, and the repair's other orders are kept" {
+  with_repairs(["R1,belt,1,a", "R1,pump,1,b"], () => {
+    set_peer("b", :status(401))
+    since = checkpoint()
+    run = run_command(command)
+    expect run.stdout
+      == "R1: incomplete\n  1 x belt from a: confirmed\n  1 x pump from b: not ordered (HTTP 401)\n"
+    expect run.exit_code == 1 and since.outgoing_calls("POST").size == 2
+  })
+}
+
+test "nothing is ordered from a file that has a mistake, or is missing" {
+  with_repairs(["R1,belt,1,a", "R2,pump,1,c"], () => {
+    expect run_command(command) == CommandResult {
+      exit_code: 2,
+      stderr: "order-parts: line 3: the supplier must be a or b\n",
+    }
+
     expect run_command("x")
       == CommandResult { exit_code: 2, stderr: "order-parts: \"x\": no such file or folder\n" }
+    expect Peers.orders.is_empty()
+  })
+}
+
+test "a setting that's missing is named" {
+  scenarios.run(main, autostart: false, () => {
+    run = run_command(command)
+    expect run.exit_code == 2 and run.stderr.contains("SUPPLIER_A_URL")
   })
 }

@@ -10,6 +10,7 @@ pub data Order {
   quantity: Quantity,
   supplier: Supplier,
   state: State = :not_ordered,
+  trouble: Text? = none,  // What went wrong with the latest call about it.
 }
 
 // What we know of an order. `may_stand` says that the shop may have to pay for it, and `is_lost`

@@ -25,6 +25,13 @@ pub type Answer =
 
 pub data Trouble { reason: Text, retry_after: Duration = 0s }
 
+pub fn Answer.trouble(self) -> Trouble? {
+  match self {
+    :reported(_) => none
+    :busy(trouble) | :refused(trouble) | :unknown(trouble) => trouble
+  }
+}
+
 data NewOrder is Json { reference: Text, part: Text, quantity: Quantity }
 data Report is Json { reference: Text, status: Status }
 
