@@ -1,6 +1,7 @@
 // These tests run the real main against fake suppliers, on a simulated network, disk and clock.
 import server/scenarios {
-  CommandResult, Peers, checkpoint, peer_address, run_command, set_peer, start_command, wait,
+  Behavior, Checkpoint, CommandResult, Peers, checkpoint, peer_address, run_command, set_peer,
+  set_peer_behavior, start_command, wait,
 }
 import ./fake_suppliers { FakeSuppliers }
 
@@ -25,6 +26,12 @@ fn with_repairs(rows: [Text], story: fn()) {
 fn at_suppliers() -> List<Text> {
   now = Clock.now()
   Peers.orders.map((_, order) => "{order.part} {order.status(now)}").sorted()
+}
+
+// The whole seconds between each of these calls and the next.
+fn pauses_between(since: Checkpoint, prefix: Str) -> List<Int> {
+  calls = since.outgoing_calls(prefix)
+  List.filled_by(calls.size - 1, i => (calls[i + 1].at - calls[i].at) / 1000)
 }
 
 // ## Placing orders
@@ -86,5 +93,84 @@ test "a setting that's missing is named" {
   scenarios.run(main, autostart: false, () => {
     run = run_command(command)
     expect run.exit_code == 2 and run.stderr.contains("SUPPLIER_A_URL")
+  })
+}
+
+// ## Waiting and trying again
+
+test "a pending order is asked about until it's confirmed" {
+  with_repairs(["R1,slow belt,1,a"], () => {
+    expect run_command(command).stdout == "R1: ready\n  1 x slow belt from a: confirmed\n"
+  })
+}
+
+test "the questions slow down, and end if the supplier never decides" {
+  with_repairs(["R1,stuck belt,1,a"], () => {
+    since = checkpoint()
+    expect run_command(command).stdout
+      == "R1: incomplete\n  1 x stuck belt from a: awaiting confirmation\n"
+    expect pauses_between(since, "GET") == [2, 4, 8, 16, 30, 30, 30, 30, 30, 30, 30, 30, 30, 30]
+  })
+}
+
+test "a busy supplier is tried five times, with growing pauses" {
+  with_repairs(["R1,belt,1,a"], () => {
+    set_peer("a", :status(429))
+    since = checkpoint()
+    expect run_command(command).stdout
+      == "R1: incomplete\n  1 x belt from a: not ordered (HTTP 429)\n"
+    expect pauses_between(since, "POST") == [1, 2, 4, 8]
+  })
+}
+
+test "a supplier's Retry-After is obeyed" {
+  with_repairs(["R1,belt,1,a"], () => {
+    set_peer_behavior("a", Behavior { response: :status(429), headers: [("retry-after", "3")] })
+    since = checkpoint()
+    _ = run_command(command)
+    expect pauses_between(since, "POST") == [3, 3, 4, 8]
+  })
+}
+
+test "an order goes through once its supplier is back" {
+  with_repairs(["R1,belt,1,a"], () => {
+    set_peer("a", each(:down, :status(429), :status(503), :drop, :stall))
+    process = start_command(command)
+    wait(5s)
+    set_peer("a", :ok)
+    expect process.wait_for_exit(2m) == 0 and at_suppliers() == ["belt confirmed"]
+  })
+}
+
+test "an order that timed out but went through isn't sent again" {
+  with_repairs(["R1,mute belt,1,a"], () => {
+    since = checkpoint()
+    expect run_command(command).stdout == "R1: ready\n  1 x mute belt from a: confirmed\n"
+    expect since.outgoing_calls("POST").size == 1 and since.outgoing_calls("GET").size == 1
+  })
+}
+
+test "an order that's still on its way isn't sent again, though the supplier doesn't have it yet" {
+  with_repairs(["R1,belt,1,a"], () => {
+    set_peer("a", :late(29s))
+    since = checkpoint()
+    process = start_command(command)
+    wait(500ms)
+    set_peer("a", :ok)
+    expect process.wait_for_exit(2m) == 0
+    expect since.outgoing_calls("POST").size == 1 and since.outgoing_calls("GET").size > 1
+  })
+}
+
+test "an order stays uncertain, and isn't sent again, while its status can't be had" {
+  with_repairs(["R1,belt,1,a"], () => {
+    set_peer("a", :stall)
+    since = checkpoint()
+    process = start_command(command)
+    wait(5s)
+    set_peer("a", each(:stall, :down, :status(500), :status(404), :status(200)))
+    _ = process.wait_for_exit(20m)
+    expect process.stdout().starts_with("R1: incomplete\n  1 x belt from a: uncertain (")
+    expect since.outgoing_calls("POST").size == 1
   })
 }

@@ -25,10 +25,11 @@ pub type Answer =
 
 pub data Trouble { reason: Text, retry_after: Duration = 0s }
 
-pub fn Answer.trouble(self) -> Trouble? {
+// How long the supplier asked us to wait before the next call.
+pub fn Answer.retry_after(self) -> Duration {
   match self {
-    :reported(_) => none
-    :busy(trouble) | :refused(trouble) | :unknown(trouble) => trouble
+    :reported(_) => 0s
+    :busy(trouble) | :refused(trouble) | :unknown(trouble) => trouble.retry_after
   }
 }
 

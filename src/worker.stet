@@ -1,4 +1,5 @@
 // Places the repairs' orders. Each order has a task of its own, which alone changes it.
+import backoff
 import semaphore
 import tasks
 import ./orders { Order, Supplier }
@@ -7,6 +8,10 @@ import ./suppliers { Answer, Suppliers }
 
 const max_repairs_at_once = 256
 const max_calls_per_supplier = 16
+const max_sends = 5
+const max_questions = 15  // With their pauses, these take about five and a half minutes.
+const first_pause = 1s
+const longest_pause = 30s
 
 // Each supplier has its own turns, so that a slow one doesn't use up the other's.
 shared port TurnsAtA = semaphore.Semaphore
@@ -16,9 +21,59 @@ pub fn work(services: Suppliers, edit repairs: [Repair]) {
   with TurnsAtA = semaphore.Semaphore.new(max_calls_per_supplier),
       TurnsAtB = semaphore.Semaphore.new(max_calls_per_supplier) {
     tasks.each(edit repairs, max_tasks: max_repairs_at_once, (_, repair) => {
-      tasks.each(edit repair.orders, (_, order) => { _ = place(services, edit order) })
+      tasks.each(edit repair.orders, (_, order) => obtain(services, edit order))
     })
   }
+}
+
+// Works on an order until its supplier has decided, or it's time to give up.
+fn obtain(services: Suppliers, edit order: Order) {
+  for attempt in 1..=max_sends {
+    answer = place(services, edit order) else return
+    await_decision(services, edit order, answer.retry_after())
+    if order.state is not :not_ordered or answer is :refused(_) { return }
+    if attempt < max_sends and not pause(attempt, answer.retry_after()) { return }
+  }
+}
+
+fn place(services: Suppliers, edit order: Order) -> Answer? {
+  answer = try in_turn(order.supplier, () => {
+    order.state = :uncertain
+    services.place(order)
+  })
+
+  if answer is :busy(_) | :refused(_) { order.state = :not_ordered }
+  learn(edit order, answer, waited: 0s)
+  answer
+}
+
+// Asks about an order for as long as it's uncertain or pending.
+fn await_decision(services: Suppliers, edit order: Order, first_retry_after: Duration) {
+  started = Clock.monotonic()
+  var retry_after = first_retry_after
+  for attempt in 1..=max_questions {
+    if order.state is not :uncertain | :pending or not pause(attempt, retry_after) { return }
+
+    waited = Clock.monotonic() - started
+    answer = in_turn(order.supplier, () => services.status(order)) else return
+    learn(edit order, answer, waited)
+    if answer is :refused(_) { return }
+    retry_after = answer.retry_after()
+  }
+}
+
+fn learn(edit order: Order, answer: Answer, waited: Duration) {
+  if answer is :reported(status) { order.state = order.state.after_report(status, waited) }
+  order.trouble = match answer {
+    :reported(:no_such_order) => order.trouble else "the supplier has no such order"
+    :reported(_) => none
+    :busy(trouble) | :refused(trouble) | :unknown(trouble) => trouble.reason
+  }
+}
+
+// Waits longer after each attempt. Returns false if the wait was cut short.
+fn pause(attempt: Int, retry_after: Duration) -> Bool {
+  tasks.sleep(max(backoff.delay_after(attempt, first_pause, longest_pause), retry_after)) is :woke
 }
 
 // Makes a call once the supplier has room for one. Returns none if it wasn't made.
@@ -31,16 +86,4 @@ fn in_turn<E>(supplier: Supplier, call: fn() -> Answer? fails E) -> Answer? {
   } catch tasks.CancelReason(_) {
     none
   }
-}
-
-fn place(services: Suppliers, edit order: Order) -> Answer? {
-  answer = try in_turn(order.supplier, () => services.place(order))
-  order.trouble = answer.trouble()?.reason
-  order.state = match answer {
-    :reported(status) => orders.State.uncertain.after_report(status, 0s)
-    :busy(_) | :refused(_) => :not_ordered
-    :unknown(_) => :uncertain
-  }
-
-  answer
 }
