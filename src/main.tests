@@ -174,3 +174,78 @@ test "an order stays uncertain, and isn't sent again, while its status can't be 
     expect since.outgoing_calls("POST").size == 1
   })
 }
+
+// ## Canceling
+
+test "an unavailable part cancels the rest of its repair, while other repairs carry on" {
+  with_repairs(
+    ["R1,belt,1,a", "R1,slow gone pump,1,b", "R1,stuck hose,1,a", "R2,slow fan,1,b"],
+    () => {
+      expect run_command(command) == CommandResult {
+        exit_code: 1,
+        stdout: """
+          R1: canceled
+            1 x belt from a: canceled
+            1 x slow gone pump from b: unavailable
+            1 x stuck hose from a: canceled
+          R2: ready
+            1 x slow fan from b: confirmed
+
+          """,
+      }
+
+      expect at_suppliers() == [
+        "belt canceled",
+        "slow fan confirmed",
+        "slow gone pump unavailable",
+        "stuck hose canceled",
+      ]
+    },
+  )
+}
+
+test "an order is canceled at once, and one whose confirmation comes afterward is canceled then" {
+  rows: List<Text> = ["R1,belt,1,a", "R1,late fan,1,a", "R1,mute hose,1,a", "R1,gone pump,1,b"]
+  with_repairs(rows, () => {
+    process = start_command(command)
+    wait(2s)
+    expect at_suppliers()
+      == ["belt canceled", "gone pump unavailable", "late fan confirmed", "mute hose confirmed"]
+    expect process.wait_for_exit(10s) == 1 and process.stdout().starts_with("R1: canceled\n")
+    expect at_suppliers()
+      == ["belt canceled", "gone pump unavailable", "late fan canceled", "mute hose canceled"]
+  })
+}
+
+test "an order that arrives after its first cancellation is still canceled" {
+  with_repairs(["R1,belt,1,a", "R1,gone pump,1,b"], () => {
+    set_peer("a", :late(29s))
+    process = start_command(command)
+    wait(500ms)
+    set_peer("a", :ok)
+    expect process.wait_for_exit(2m) == 1
+    expect at_suppliers() == ["belt canceled", "gone pump unavailable"]
+  })
+}
+
+test "an order that's waiting for its turn isn't placed once its repair is called off" {
+  var rows: List<Text> = ["R1,gone pump,1,b"]
+  for i in 0..20 { rows.push("R1,late part {i},1,a") }
+  with_repairs(rows, () => {
+    expect run_command(command).stdout.count("not ordered") == 4
+    expect Peers.orders.size == 17 and not at_suppliers().any(order => order.ends_with("confirmed"))
+  })
+}
+
+test "a cancellation that keeps failing is tried 15 times, and reported" {
+  with_repairs(["R1,belt,1,a", "R1,late gone pump,1,b"], () => {
+    process = start_command(command)
+    wait(2s)
+    set_peer("a", :status(500))
+    since = checkpoint()
+    _ = process.wait_for_exit(10m)
+    expect process.stdout()
+      .starts_with("R1: not fully canceled\n  1 x belt from a: confirmed (HTTP 500)")
+    expect pauses_between(since, "POST") == [1, 2, 4, 8, 16, 30, 30, 30, 30, 30, 30, 30, 30, 30]
+  })
+}

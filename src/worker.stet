@@ -3,6 +3,7 @@ import backoff
 import semaphore
 import tasks
 import ./orders { Order, Supplier }
+import ./progress { Progress, ThisRepair, await_other_orders, sleep_unless_called_off }
 import ./repairs { Repair }
 import ./suppliers { Answer, Suppliers }
 
@@ -10,6 +11,7 @@ const max_repairs_at_once = 256
 const max_calls_per_supplier = 16
 const max_sends = 5
 const max_questions = 15  // With their pauses, these take about five and a half minutes.
+const max_cancels = 15
 const first_pause = 1s
 const longest_pause = 30s
 
@@ -21,23 +23,37 @@ pub fn work(services: Suppliers, edit repairs: [Repair]) {
   with TurnsAtA = semaphore.Semaphore.new(max_calls_per_supplier),
       TurnsAtB = semaphore.Semaphore.new(max_calls_per_supplier) {
     tasks.each(edit repairs, max_tasks: max_repairs_at_once, (_, repair) => {
-      tasks.each(edit repair.orders, (_, order) => obtain(services, edit order))
+      with ThisRepair = Progress.of(repair) {
+        tasks.each(edit repair.orders, (_, order) => see_through(services, edit order))
+      }
     })
   }
 }
 
-// Works on an order until its supplier has decided, or it's time to give up.
+// An order's own task cancels it, after any call that placed it has ended. So a confirmation that
+// comes after the repair was called off can't be missed.
+fn see_through(services: Suppliers, edit order: Order) {
+  obtain(services, edit order)
+  await_other_orders()
+  if ThisRepair.is_called_off() { withdraw(services, edit order) }
+}
+
+// Works on an order until its supplier has decided, its repair is called off or it's time to give
+// up.
 fn obtain(services: Suppliers, edit order: Order) {
   for attempt in 1..=max_sends {
     answer = place(services, edit order) else return
     await_decision(services, edit order, answer.retry_after())
     if order.state is not :not_ordered or answer is :refused(_) { return }
-    if attempt < max_sends and not pause(attempt, answer.retry_after()) { return }
+    if attempt < max_sends and not sleep_unless_called_off(pause(attempt, answer.retry_after())) {
+      return
+    }
   }
 }
 
 fn place(services: Suppliers, edit order: Order) -> Answer? {
   answer = try in_turn(order.supplier, () => {
+    if ThisRepair.is_called_off() { return none }
     order.state = :uncertain
     services.place(order)
   })
@@ -52,13 +68,28 @@ fn await_decision(services: Suppliers, edit order: Order, first_retry_after: Dur
   started = Clock.monotonic()
   var retry_after = first_retry_after
   for attempt in 1..=max_questions {
-    if order.state is not :uncertain | :pending or not pause(attempt, retry_after) { return }
+    if order.state is not :uncertain | :pending { return }
+    if not sleep_unless_called_off(pause(attempt, retry_after)) { return }
 
     waited = Clock.monotonic() - started
     answer = in_turn(order.supplier, () => services.status(order)) else return
     learn(edit order, answer, waited)
     if answer is :refused(_) { return }
     retry_after = answer.retry_after()
+  }
+}
+
+// Cancels an order, again and again if need be, until nothing can be owed for it.
+fn withdraw(services: Suppliers, edit order: Order) {
+  if not order.state.may_stand { return }
+
+  started = Clock.monotonic()
+  for attempt in 1..=max_cancels {
+    waited = Clock.monotonic() - started
+    answer = in_turn(order.supplier, () => services.cancel(order)) else return
+    learn(edit order, answer, waited)
+    if not order.state.may_stand or answer is :refused(_) or attempt == max_cancels { return }
+    if tasks.sleep(pause(attempt, answer.retry_after())) is not :woke { return }
   }
 }
 
@@ -69,11 +100,12 @@ fn learn(edit order: Order, answer: Answer, waited: Duration) {
     :reported(_) => none
     :busy(trouble) | :refused(trouble) | :unknown(trouble) => trouble.reason
   }
+
+  if order.state.is_lost { ThisRepair.call_off() }
 }
 
-// Waits longer after each attempt. Returns false if the wait was cut short.
-fn pause(attempt: Int, retry_after: Duration) -> Bool {
-  tasks.sleep(max(backoff.delay_after(attempt, first_pause, longest_pause), retry_after)) is :woke
+fn pause(attempts_made: Int, retry_after: Duration) -> Duration {
+  max(backoff.delay_after(attempts_made, first_pause, longest_pause), retry_after)
 }
 
 // Makes a call once the supplier has room for one. Returns none if it wasn't made.
