@@ -32,6 +32,13 @@ pub FakeSuppliers is Peers {
   }
 }
 
+// Settles an order without the worker, as after a phone call.
+pub fn FakeSuppliers.decide(edit self, part: Str, status: Str) {
+  for _, edit order in @orders {
+    if order.part == part { order.decision = status }
+  }
+}
+
 fn FakeSuppliers.place(edit self, request: PeerRequest) -> FakeResponse {
   reference = request.text_at("reference")
   part = request.text_at("part")

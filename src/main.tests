@@ -1,14 +1,15 @@
 // These tests run the real main against fake suppliers, on a simulated network, disk and clock.
 import server/scenarios {
   Behavior, Checkpoint, CommandResult, Peers, checkpoint, peer_address, run_command, set_peer,
-  set_peer_behavior, start_command, wait,
+  set_peer_behavior, start_command, wait, write_file, set_disk_fault, power_loss,
 }
 import ./fake_suppliers { FakeSuppliers }
 
 with scenarios, Peers = FakeSuppliers {}
 
 const header = "repair,part,quantity,supplier\n"
-const command = "repairs.csv"
+const command = "repairs.csv records"
+const first_run_notice = "journal: orders wasn't in records, so a new empty one was created there\n"
 
 // Runs a story on a machine whose file of repairs has these rows.
 fn with_repairs(rows: [Text], story: fn()) {
@@ -18,9 +19,13 @@ fn with_repairs(rows: [Text], story: fn()) {
     "SUPPLIER_B_URL={peer_address("b")}",
     "SUPPLIER_B_TOKEN=token-b",
   ]
-  file = header + rows.join("\n")
-  scenarios.run(main, autostart: false, settings: settings, files: [("repairs.csv", file)], story)
+  scenarios.run(main, autostart: false, settings: settings, files: [("records/.keep", "")], () => {
+    list_repairs(rows)
+    story()
+  })
 }
+
+fn list_repairs(rows: [Text]) { write_file("repairs.csv", header + rows.join("\n")) }
 
 // The suppliers' own view, as "part status" for each order that they have, sorted.
 fn at_suppliers() -> List<Text> {
@@ -39,6 +44,7 @@ fn pauses_between(since: Checkpoint, prefix: Str) -> List<Int> {
 test "each part is ordered from its supplier, and each repair is reported" {
   with_repairs(["R1,belt,2,a", "R2,fan,1,a", "R1,pump,1,b"], () => {
     expect run_command(command) == CommandResult {
+      stderr: first_run_notice,
       stdout: """
         R1: ready
           2 x belt from a: confirmed
@@ -83,7 +89,7 @@ test "nothing is ordered from a file that has a mistake, or is missing" {
       stderr: "order-parts: line 3: the supplier must be a or b\n",
     }
 
-    expect run_command("x")
+    expect run_command("x records")
       == CommandResult { exit_code: 2, stderr: "order-parts: \"x\": no such file or folder\n" }
     expect Peers.orders.is_empty()
   })
@@ -183,6 +189,7 @@ test "an unavailable part cancels the rest of its repair, while other repairs ca
     () => {
       expect run_command(command) == CommandResult {
         exit_code: 1,
+        stderr: first_run_notice,
         stdout: """
           R1: canceled
             1 x belt from a: canceled
@@ -247,5 +254,84 @@ test "a cancellation that keeps failing is tried 15 times, and reported" {
     expect process.stdout()
       .starts_with("R1: not fully canceled\n  1 x belt from a: confirmed (HTTP 500)")
     expect pauses_between(since, "POST") == [1, 2, 4, 8, 16, 30, 30, 30, 30, 30, 30, 30, 30, 30]
+  })
+}
+
+// ## Running again
+
+test "a second run reports the same, and calls nobody" {
+  with_repairs(["R1,belt,1,a", "R2,fan,1,a", "R2,gone pump,1,b"], () => {
+    first = run_command(command)
+    since = checkpoint()
+    expect run_command(command) == CommandResult { ..first, stderr: "" }
+    expect since.outgoing_calls("POST").is_empty() and since.outgoing_calls("GET").is_empty()
+  })
+}
+
+test "after a power cut, an order that's still on its way isn't sent again" {
+  with_repairs(["R1,belt,1,a"], () => {
+    set_peer("a", :late(29s))
+    _ = start_command(command)
+    wait(500ms)
+    power_loss()
+    set_peer("a", :ok)
+    expect run_command(command).exit_code == 0
+    wait(1m)
+    expect at_suppliers() == ["belt confirmed"]
+  })
+}
+
+test "a part that was never ordered can be changed, and a part can be added" {
+  with_repairs(["R1,belt,1,a", "R1,pump,1,b"], () => {
+    set_peer("b", :down)
+    expect run_command(command).exit_code == 1
+    list_repairs(["r1,hose,1,a", "r1,pump,2,a", "r1,belt,1,a"])
+    expect run_command(command).exit_code == 0 and run_command(command).exit_code == 0
+    expect at_suppliers() == ["belt confirmed", "hose confirmed", "pump confirmed"]
+  })
+}
+
+test "a part that was ordered can't be changed or removed" {
+  with_repairs(["R1,belt,1,a"], () => {
+    _ = run_command(command)
+    list_repairs(["R2,fan,1,a", each("R1,belt,2,a", "R1,belt,1,b", "R1,pump,1,a")])
+    run = run_command(command)
+    expect run.exit_code == 2 and Peers.orders.size == 1
+    expect run.stderr.contains("R1 already has an order for 1 x belt from a")
+  })
+}
+
+test "a repair isn't ready if the clerk canceled one of its orders between runs" {
+  with_repairs(["R1,belt,1,a", "R1,pump,1,b"], () => {
+    set_peer("b", :down)
+    _ = run_command(command)
+    set_peer("b", :ok)
+    Peers.decide("belt", "canceled")
+    expect run_command(command).stdout.starts_with("R1: canceled\n")
+    expect at_suppliers() == ["belt canceled", "pump canceled"]
+  })
+}
+
+test "nothing is ordered without the records, or while another run has them" {
+  with_repairs(["R1,slow belt,1,a"], () => {
+    expect run_command("repairs.csv recrods").exit_code == 2 and Peers.orders.is_empty()
+
+    first = start_command(command)
+    wait(1s)
+    second = run_command(command)
+    expect second.exit_code == 2 and second.stderr.contains("another process is using")
+    expect first.wait_for_exit(1m) == 0
+  })
+}
+
+test "an order that can't be recorded isn't sent" {
+  with_repairs(["R1,belt,1,a"], () => {
+    set_peer("a", :down)
+    process = start_command(command)
+    wait(500ms)
+    set_peer("a", :ok)
+    set_disk_fault(:error)
+    expect process.wait_for_exit(1m) == 4 and Peers.orders.is_empty()
+    expect process.stderr().contains("the records can't be written")
   })
 }

@@ -2,8 +2,9 @@
 import backoff
 import semaphore
 import tasks
-import ./orders { Order, Supplier }
+import ./orders { Order, State, Supplier }
 import ./progress { Progress, ThisRepair, await_other_orders, sleep_unless_called_off }
+import ./records { Records }
 import ./repairs { Repair }
 import ./suppliers { Answer, Suppliers }
 
@@ -19,6 +20,7 @@ const longest_pause = 30s
 shared port TurnsAtA = semaphore.Semaphore
 shared port TurnsAtB = semaphore.Semaphore
 
+// Fails, and stops all the work, if the records can't be written.
 pub fn work(services: Suppliers, edit repairs: [Repair]) {
   with TurnsAtA = semaphore.Semaphore.new(max_calls_per_supplier),
       TurnsAtB = semaphore.Semaphore.new(max_calls_per_supplier) {
@@ -41,6 +43,10 @@ fn see_through(services: Suppliers, edit order: Order) {
 // Works on an order until its supplier has decided, its repair is called off or it's time to give
 // up.
 fn obtain(services: Suppliers, edit order: Order) {
+  // An earlier run may have sent it.
+  await_decision(services, edit order, 0s)
+  if order.state is not :not_ordered { return }
+
   for attempt in 1..=max_sends {
     answer = place(services, edit order) else return
     await_decision(services, edit order, answer.retry_after())
@@ -54,11 +60,14 @@ fn obtain(services: Suppliers, edit order: Order) {
 fn place(services: Suppliers, edit order: Order) -> Answer? {
   answer = try in_turn(order.supplier, () => {
     if ThisRepair.is_called_off() { return none }
+
+    // This is saved first, since the program could be killed at any time during the call.
+    Records.save_state(order.reference, :uncertain)
     order.state = :uncertain
     services.place(order)
   })
 
-  if answer is :busy(_) | :refused(_) { order.state = :not_ordered }
+  if answer is :busy(_) | :refused(_) { move_to(edit order, :not_ordered) }
   learn(edit order, answer, waited: 0s)
   answer
 }
@@ -94,14 +103,24 @@ fn withdraw(services: Suppliers, edit order: Order) {
 }
 
 fn learn(edit order: Order, answer: Answer, waited: Duration) {
-  if answer is :reported(status) { order.state = order.state.after_report(status, waited) }
   order.trouble = match answer {
     :reported(:no_such_order) => order.trouble else "the supplier has no such order"
     :reported(_) => none
     :busy(trouble) | :refused(trouble) | :unknown(trouble) => trouble.reason
   }
 
-  if order.state.is_lost { ThisRepair.call_off() }
+  if answer is :reported(status) {
+    move_to(edit order, order.state.after_report(status, waited))
+  }
+}
+
+fn move_to(edit order: Order, state: State) {
+  if state == order.state { return }
+  order.state = state
+  Records.save_state(order.reference, state)
+
+  // Nothing is canceled until the reason is saved, so a later run can't take the repair up again.
+  if state.is_lost { ThisRepair.call_off() }
 }
 
 fn pause(attempts_made: Int, retry_after: Duration) -> Duration {

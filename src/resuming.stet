@@ -1,0 +1,66 @@
+// Joins the clerk's file with what earlier runs have done.
+import system
+import ./orders { Order }
+import ./repairs { Repair, name_key }
+
+pub data ChangedOrder { repair: Text, order: Order }
+
+pub ChangedOrder is Shown {
+  fn text(self) -> LogLine {
+    order = @order
+    system.unquoted_line(
+      "{@repair} already has an order for {order.quantity} x {order.part} from {order.supplier.name}, so that row can't be changed or removed"
+    )
+  }
+}
+
+// Returns the repairs to work on, with each order in the state that it has reached.
+pub fn resume(take listed: List<Repair>, earlier: Map<Text, Repair>) -> List<Repair> {
+  for edit repair in listed {
+    if earlier.get(name_key(repair.name)) is some(past) { carry_over(edit repair, past) }
+    recheck_if_incomplete(edit repair)
+  }
+
+  listed
+}
+
+fn carry_over(edit repair: Repair, past: Repair) {
+  // An order that an earlier run sent is still listed, and isn't taken for a new one.
+  claim if succeeds {
+    every sent in past.orders {
+      if sent.state is not :not_ordered {
+        repair.orders.any(order => order.reference == sent.reference)
+          and every order in repair.orders {
+            if order.reference == sent.reference { order.state is not :not_ordered }
+          }
+      }
+    }
+  }
+
+  sent_orders = past.orders.filter(order => order.state is not :not_ordered)
+  for sent in sent_orders {
+    if not repair.orders.any(order => is_same_purchase(order, sent)) {
+      fail ChangedOrder { repair: repair.name, order: sent }
+    }
+  }
+
+  for edit order in repair.orders {
+    if sent_orders.first_where(sent => sent.reference == order.reference) is some(sent) {
+      order.state = sent.state
+    }
+  }
+}
+
+fn is_same_purchase(one: Order, other: Order) -> Bool {
+  one.reference == other.reference
+    and one.supplier == other.supplier
+    and one.quantity == other.quantity
+}
+
+// The clerk may have canceled an incomplete repair's orders by phone, so they're confirmed anew.
+fn recheck_if_incomplete(edit repair: Repair) {
+  if repair.outcome() is not :incomplete { return }
+  for edit order in repair.orders {
+    if order.state is :confirmed { order.state = :pending }
+  }
+}
