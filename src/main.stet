@@ -6,6 +6,7 @@ import cli
 import client
 import io
 import ./records { Records }
+import ./repairs { Repair }
 import ./repairs_file
 import ./report
 import ./resuming
@@ -20,11 +21,12 @@ data Options {
 
 Options is cli.Cli { repairs as "REPAIRS", records as "RECORDS" }
 
-table Exit       | code: u8 {
-  all_ready      | 0
-  some_not_ready | 1
-  cannot_start   | 2
-  cannot_write   | 4
+table Exit        | code: u8 {
+  all_ready       | 0
+  some_not_ready  | 1
+  cannot_start    | 2
+  needs_follow_up | 3
+  cannot_write    | 4
 }
 
 fn complain(exit: Exit, message: LogLine) -> Exit {
@@ -40,21 +42,42 @@ fn run(options: Options) -> Exit {
   var jobs = resuming.resume(listed, journal.earlier)
   journal.save_repairs(jobs)
 
-  var failure: Exit? = none
+  // If this run is killed, an old list mustn't pass for its own.
+  follow_up_file: Path = "{options.records.path()}/follow-up.csv"
+  io.remove(follow_up_file)
 
   // The report says what went wrong with each order, so the client needn't log every call.
   with Http = client.new_pool(quiet: true), Records = take journal {
-    worker.work(services, edit jobs) catch e {
+    var failure: Exit? = none
+    worker.work(services, edit jobs, listed.size) catch e {
       failure = complain(:cannot_write, "stopped, since the records can't be written: {e}")
     }
+
+    exit = tell_clerk(jobs, listed.size, follow_up_file)
+    failure else exit
+  }
+}
+
+// Writes both the list and the report, even if one of them fails.
+fn tell_clerk(jobs: [Repair], listed_count: Size, follow_up_file: Path) -> Exit {
+  is_all_ready = jobs[..listed_count].all(repair => repair.outcome() is :ready)
+  var exit: Exit = if is_all_ready { :all_ready } else { :some_not_ready }
+  var text = report.summary(jobs)
+  {
+    io.save(follow_up_file, report.follow_up_list(jobs))
+    loose_ends = jobs.sum(repair => repair.loose_ends().size)
+    if loose_ends > 0 {
+      text.add(
+        "Follow up on {loose_ends.with_noun("order", "orders")}, listed in {follow_up_file}\n"
+      )
+      exit = :needs_follow_up
+    }
+  } catch e {
+    exit = complain(:cannot_write, "the follow-up list wasn't saved: {e}")
   }
 
-  io.write_stdout(report.summary(jobs)) catch e {
-    failure = complain(:cannot_write, "the report was lost: {e}")
-  }
-
-  failure
-    else if jobs.all(repair => repair.outcome() is :ready) { :all_ready } else { :some_not_ready }
+  io.write_stdout(text) catch e { exit = complain(:cannot_write, "the report was lost: {e}") }
+  exit
 }
 
 fn main() -> u8 {

@@ -1,7 +1,8 @@
 // These tests run the real main against fake suppliers, on a simulated network, disk and clock.
+import csv
 import server/scenarios {
   Behavior, Checkpoint, CommandResult, Peers, checkpoint, peer_address, run_command, set_peer,
-  set_peer_behavior, start_command, wait, write_file, set_disk_fault, power_loss,
+  set_peer_behavior, start_command, wait, write_file, read_file, set_disk_fault, power_loss,
 }
 import ./fake_suppliers { FakeSuppliers }
 
@@ -10,6 +11,7 @@ with scenarios, Peers = FakeSuppliers {}
 const header = "repair,part,quantity,supplier\n"
 const command = "repairs.csv records"
 const first_run_notice = "journal: orders wasn't in records, so a new empty one was created there\n"
+const one_to_follow_up = "Follow up on 1 order, listed in records/follow-up.csv\n"
 
 // Runs a story on a machine whose file of repairs has these rows.
 fn with_repairs(rows: [Text], story: fn()) {
@@ -31,6 +33,12 @@ fn list_repairs(rows: [Text]) { write_file("repairs.csv", header + rows.join("\n
 fn at_suppliers() -> List<Text> {
   now = Clock.now()
   Peers.orders.map((_, order) => "{order.part} {order.status(now)}").sorted()
+}
+
+// The follow-up list, as "part state" for each row.
+fn follow_ups() -> List<Text> {
+  rows = csv.rows(read_file("records/follow-up.csv") else panic("there's no follow-up list"), ',')
+  rows[1..].map(row => "{row[1]} {row[5]}")
 }
 
 // The whole seconds between each of these calls and the next.
@@ -78,7 +86,8 @@ test "an order that's refused isn't tried again, and the repair's other orders a
     run = run_command(command)
     expect run.stdout
       == "R1: incomplete\n  1 x belt from a: confirmed\n  1 x pump from b: not ordered (HTTP 401)\n"
-    expect run.exit_code == 1 and since.outgoing_calls("POST").size == 2
+        + one_to_follow_up
+    expect run.exit_code == 3 and since.outgoing_calls("POST").size == 2
   })
 }
 
@@ -114,7 +123,7 @@ test "the questions slow down, and end if the supplier never decides" {
   with_repairs(["R1,stuck belt,1,a"], () => {
     since = checkpoint()
     expect run_command(command).stdout
-      == "R1: incomplete\n  1 x stuck belt from a: awaiting confirmation\n"
+      == "R1: incomplete\n  1 x stuck belt from a: awaiting confirmation\n" + one_to_follow_up
     expect pauses_between(since, "GET") == [2, 4, 8, 16, 30, 30, 30, 30, 30, 30, 30, 30, 30, 30]
   })
 }
@@ -284,7 +293,7 @@ test "after a power cut, an order that's still on its way isn't sent again" {
 test "a part that was never ordered can be changed, and a part can be added" {
   with_repairs(["R1,belt,1,a", "R1,pump,1,b"], () => {
     set_peer("b", :down)
-    expect run_command(command).exit_code == 1
+    expect run_command(command).exit_code == 3
     list_repairs(["r1,hose,1,a", "r1,pump,2,a", "r1,belt,1,a"])
     expect run_command(command).exit_code == 0 and run_command(command).exit_code == 0
     expect at_suppliers() == ["belt confirmed", "hose confirmed", "pump confirmed"]
@@ -333,5 +342,60 @@ test "an order that can't be recorded isn't sent" {
     set_disk_fault(:error)
     expect process.wait_for_exit(1m) == 4 and Peers.orders.is_empty()
     expect process.stderr().contains("the records can't be written")
+  })
+}
+
+// ## Following up
+
+test "an order that can't be canceled is listed, whatever the file, until the supplier cancels it" {
+  with_repairs(["R1,shipped belt,2,a", "R1,gone pump,1,b", "R2,fan,1,b"], () => {
+    expect run_command(command).exit_code == 3
+    reference = Peers.orders.keys()
+        .first_where(key => Peers.orders.get(key)?.part == "shipped belt")
+      else panic("the belt was ordered")
+    expect read_file("records/follow-up.csv")
+      == "repair,part,quantity,supplier,reference,state,to do,last problem\r\n"
+        + "R1,shipped belt,2,a,{reference},confirmed,cancel it or return the part,HTTP 422\r\n"
+
+    list_repairs(["R3,hose,1,a"])
+    expect run_command(command).exit_code == 3 and follow_ups() == ["shipped belt confirmed"]
+
+    Peers.decide("shipped belt", "canceled")
+    expect run_command(command).exit_code == 0 and follow_ups().is_empty()
+  })
+}
+
+test "a repair that's no longer in the file is checked, but gets no new orders" {
+  with_repairs(["R1,stuck belt,1,a", "R1,pump,1,b"], () => {
+    set_peer("b", :down)
+    _ = run_command(command)
+    expect follow_ups() == ["stuck belt awaiting confirmation"]
+
+    set_peer("b", :ok)
+    Peers.decide("stuck belt", "confirmed")
+    list_repairs([])
+    expect run_command(command).exit_code == 3 and follow_ups() == ["stuck belt confirmed"]
+    expect at_suppliers() == ["stuck belt confirmed"]
+  })
+}
+
+test "a run that's killed leaves no list that's out of date" {
+  with_repairs([], () => {
+    expect run_command(command).exit_code == 0 and follow_ups().is_empty()
+    list_repairs(["R1,stuck belt,1,a"])
+    process = start_command(command)
+    wait(5s)
+    process.signal(:kill)
+    expect read_file("records/follow-up.csv") is none
+  })
+}
+
+test "if the list can't be saved, the report is still printed" {
+  with_repairs(["R1,stuck belt,1,a"], () => {
+    process = start_command(command)
+    wait(5s)
+    set_disk_fault(:full)
+    expect process.wait_for_exit(10m) == 4
+    expect process.stdout() == "R1: incomplete\n  1 x stuck belt from a: awaiting confirmation\n"
   })
 }

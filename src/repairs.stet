@@ -28,3 +28,24 @@ pub fn Repair.outcome(self) -> Outcome {
   if not @is_called_off() { return :incomplete }
   if @orders.any(order => order.state.may_stand) { :canceling } else { :canceled }
 }
+
+// The orders that the shop may have to pay for, though the repair can't start.
+pub fn Repair.loose_ends(self) -> List<Order> {
+  // No order is forgotten: it's listed if it's in doubt, or if it stands for a repair that lacks a
+  // part.
+  claim every order in @orders {
+    if order.state is :uncertain | :pending { result.has(order) }
+  }
+
+  claim every order in @orders {
+    if order.state is :confirmed and @orders.any(other => other.state is not :confirmed) {
+      result.has(order)
+    }
+  }
+
+  // The clerk isn't sent after anything else.
+  claim every order in result { @orders.has(order) and order.state.may_stand }
+  claim if @orders.all(order => order.state is :confirmed) { result.is_empty() }
+
+  if @outcome() is :ready { [] } else { @orders.filter(order => order.state.may_stand) }
+}

@@ -1,4 +1,5 @@
 // What the clerk is told.
+import csv
 import ./orders { State }
 import ./repairs { Repair }
 
@@ -26,4 +27,36 @@ pub fn summary(repairs: [Repair]) -> Text {
   }
 
   text
+}
+
+table advice(is_called_off: Bool, state: State) -> Str {
+  true  | :uncertain => "ask whether it went through, and cancel it if so"
+  true  | _          => "cancel it or return the part"
+  false | :confirmed => "get the repair's other parts, or cancel it"
+  false | _          => "ask for its status before ordering it again"
+}
+
+// A CSV file for the clerk, with a row for each order that's still uncertain or uncanceled.
+pub fn follow_up_list(repairs: [Repair]) -> Text {
+  var sheet = csv.Writer.for_people(',', [:words, :words, :general, :general, :words])
+  sheet.write_row([
+    "repair", "part", "quantity", "supplier", "reference", "state", "to do", "last problem",
+  ])
+  for repair in repairs {
+    is_called_off = repair.is_called_off()
+    for order in repair.loose_ends() {
+      sheet.write_row([
+        repair.name,
+        order.part,
+        "{order.quantity}",
+        order.supplier.name,
+        order.reference,
+        describe(order.state),
+        advice(is_called_off, order.state),
+        order.trouble else "",
+      ])
+    }
+  }
+
+  sheet.take_text()
 }

@@ -14,14 +14,21 @@ pub ChangedOrder is Shown {
   }
 }
 
-// Returns the repairs to work on, with each order in the state that it has reached.
-pub fn resume(take listed: List<Repair>, earlier: Map<Text, Repair>) -> List<Repair> {
-  for edit repair in listed {
+// Returns the repairs to work on, with each order in the state that it has reached. The listed ones
+// come first, and then any others that have loose ends, so that a new file can't hide those.
+pub fn resume(listed: [Repair], earlier: Map<Text, Repair>) -> List<Repair> {
+  var jobs = copy listed
+  for edit repair in jobs {
     if earlier.get(name_key(repair.name)) is some(past) { carry_over(edit repair, past) }
-    recheck_if_incomplete(edit repair)
   }
 
-  listed
+  listed_keys = Set.of(listed.map(repair => name_key(repair.name)))
+  for key, past in earlier {
+    if not listed_keys.has(key) and not past.loose_ends().is_empty() { jobs.push(past) }
+  }
+
+  for edit repair in jobs { recheck_if_incomplete(edit repair) }
+  jobs
 }
 
 fn carry_over(edit repair: Repair, past: Repair) {

@@ -20,13 +20,16 @@ const longest_pause = 30s
 shared port TurnsAtA = semaphore.Semaphore
 shared port TurnsAtB = semaphore.Semaphore
 
+// Only the first `listed_count` repairs get new orders. The rest are just checked and canceled.
 // Fails, and stops all the work, if the records can't be written.
-pub fn work(services: Suppliers, edit repairs: [Repair]) {
+pub fn work(services: Suppliers, edit repairs: [Repair], listed_count: Size) {
   with TurnsAtA = semaphore.Semaphore.new(max_calls_per_supplier),
       TurnsAtB = semaphore.Semaphore.new(max_calls_per_supplier) {
-    tasks.each(edit repairs, max_tasks: max_repairs_at_once, (_, repair) => {
+    tasks.each(edit repairs, max_tasks: max_repairs_at_once, (index, repair) => {
       with ThisRepair = Progress.of(repair) {
-        tasks.each(edit repair.orders, (_, order) => see_through(services, edit order))
+        tasks.each(edit repair.orders, (_, order) => {
+          see_through(services, edit order, may_order: index < listed_count)
+        })
       }
     })
   }
@@ -34,8 +37,9 @@ pub fn work(services: Suppliers, edit repairs: [Repair]) {
 
 // An order's own task cancels it, after any call that placed it has ended. So a confirmation that
 // comes after the repair was called off can't be missed.
-fn see_through(services: Suppliers, edit order: Order) {
-  obtain(services, edit order)
+fn see_through(services: Suppliers, edit order: Order, may_order: Bool) {
+  await_decision(services, edit order, 0s)  // An earlier run may have sent it.
+  if may_order and order.state is :not_ordered { obtain(services, edit order) }
   await_other_orders()
   if ThisRepair.is_called_off() { withdraw(services, edit order) }
 }
@@ -43,10 +47,6 @@ fn see_through(services: Suppliers, edit order: Order) {
 // Works on an order until its supplier has decided, its repair is called off or it's time to give
 // up.
 fn obtain(services: Suppliers, edit order: Order) {
-  // An earlier run may have sent it.
-  await_decision(services, edit order, 0s)
-  if order.state is not :not_ordered { return }
-
   for attempt in 1..=max_sends {
     answer = place(services, edit order) else return
     await_decision(services, edit order, answer.retry_after())
