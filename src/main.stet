@@ -5,6 +5,8 @@
 import cli
 import client
 import io
+import sockets
+import tasks
 import ./records { Records }
 import ./repairs { Repair }
 import ./repairs_file
@@ -20,6 +22,9 @@ data Options {
 }
 
 Options is cli.Cli { repairs as "REPAIRS", records as "RECORDS" }
+
+// How long the worker has to write its list and its report, once it's told to stop.
+const time_to_stop = 30s
 
 table Exit        | code: u8 {
   all_ready       | 0
@@ -44,7 +49,7 @@ fn run(options: Options) -> Exit {
 
   // If this run is killed, an old list mustn't pass for its own.
   follow_up_file: Path = "{options.records.path()}/follow-up.csv"
-  io.remove(follow_up_file)
+  as_cleanup(() => io.remove(follow_up_file))
 
   // The report says what went wrong with each order, so the client needn't log every call.
   with Http = client.new_pool(quiet: true), Records = take journal {
@@ -53,7 +58,7 @@ fn run(options: Options) -> Exit {
       failure = complain(:cannot_write, "stopped, since the records can't be written: {e}")
     }
 
-    exit = tell_clerk(jobs, listed.size, follow_up_file)
+    exit = tasks.uncanceled(forever, () => tell_clerk(jobs, listed.size, follow_up_file))
     failure else exit
   }
 }
@@ -82,6 +87,11 @@ fn tell_clerk(jobs: [Repair], listed_count: Size, follow_up_file: Path) -> Exit 
 
 fn main() -> u8 {
   options = cli.read<Options>("order-parts") catch e { return cli.report(e) }
-  exit = run(options) catch e { complain(:cannot_start, "{e}") }
+  (exit, received) = sockets.until_signal([:int, :term, :hup], time_to_stop, () => {
+    run(options) catch e { complain(:cannot_start, "{e}") }
+  })
+
+  // Shells expect a program to end by the signal that it received.
+  if received is some(signal) { Signals.exit_with_signal(signal) }
   exit.code
 }

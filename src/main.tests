@@ -399,3 +399,59 @@ test "if the list can't be saved, the report is still printed" {
     expect process.stdout() == "R1: incomplete\n  1 x stuck belt from a: awaiting confirmation\n"
   })
 }
+
+// ## Stopping
+
+test "a stop places nothing new and lists what's open, and the next run finishes the work" {
+  rows: List<Text> = [
+    "R1,mute belt,1,a", "R1,hose,1,a", "R1,pump,1,b", "R2,slow fan,1,a", "R3,shipped cog,1,a",
+    "R3,gone rod,1,a", "R4,nut,1,a",
+  ]
+  with_repairs(rows, () => {
+    set_peer("b", :status(429))
+    process = start_command(command)
+    wait(2s)
+    set_peer("b", :ok)
+    since = checkpoint()
+    process.signal(each(:int, :term, :hup))
+    expect process.wait_for_exit(1s) is some(code) and code > 128
+    expect follow_ups() == [
+      "mute belt uncertain",
+      "hose confirmed",
+      "slow fan awaiting confirmation",
+      "shipped cog confirmed",
+    ]
+    expect process.stdout().contains("1 x pump from b: not ordered")
+    wait(1m)
+    expect since.outgoing_calls("POST").is_empty()
+
+    expect run_command(command).stdout.count(": ready") == 3
+    expect follow_ups() == ["shipped cog confirmed"]
+  })
+}
+
+test "orders that are waiting for their turn aren't placed after a stop" {
+  with_repairs(List.filled_by(300, i => "R{i},late part {i},1,a"), () => {
+    process = start_command(command)
+    wait(5s)
+    process.signal(:term)
+    expect process.wait_for_exit(1s) == 143
+    wait(1m)
+    expect Peers.orders.size == 16 and follow_ups().size == 16
+    expect process.stdout().count("not ordered") == 284
+  })
+}
+
+test "a stop that comes while an order is being recorded keeps it from being sent" {
+  with_repairs(["R1,belt,1,a"], () => {
+    set_peer("a", :status(429))
+    process = start_command(command)
+    wait(500ms)
+    set_peer("a", :ok)
+    set_disk_fault(:slow(2s))
+    wait(1s)
+    process.signal(:term)
+    expect process.wait_for_exit(1m) == 143
+    expect Peers.orders.is_empty() and follow_ups().is_empty()
+  })
+}

@@ -21,6 +21,7 @@ shared port TurnsAtA = semaphore.Semaphore
 shared port TurnsAtB = semaphore.Semaphore
 
 // Only the first `listed_count` repairs get new orders. The rest are just checked and canceled.
+// Once it's canceled it makes no more calls, and an order that was being placed stays uncertain.
 // Fails, and stops all the work, if the records can't be written.
 pub fn work(services: Suppliers, edit repairs: [Repair], listed_count: Size) {
   with TurnsAtA = semaphore.Semaphore.new(max_calls_per_supplier),
@@ -64,6 +65,13 @@ fn place(services: Suppliers, edit order: Order) -> Answer? {
     // This is saved first, since the program could be killed at any time during the call.
     Records.save_state(order.reference, :uncertain)
     order.state = :uncertain
+
+    // The save held up every task, so give a stop that came meanwhile the chance to be noticed.
+    if not sleep_unless_called_off(1ms) {
+      move_to(edit order, :not_ordered)
+      return none
+    }
+
     services.place(order)
   })
 
