@@ -1,5 +1,6 @@
 // These tests run the real main against fake suppliers, on a simulated network, disk and clock.
 import csv
+import tasks
 import server/scenarios {
   Behavior, Checkpoint, CommandResult, Peers, checkpoint, peer_address, run_command, set_peer,
   set_peer_behavior, start_command, wait, write_file, read_file, set_disk_fault, power_loss,
@@ -154,6 +155,20 @@ test "an order goes through once its supplier is back" {
     wait(5s)
     set_peer("a", :ok)
     expect process.wait_for_exit(2m) == 0 and at_suppliers() == ["belt confirmed"]
+  })
+}
+
+test "an order that timed out is sent again after the supplier says that it has no such order" {
+  with_repairs(["R1,belt,1,a"], () => {
+    set_peer("a", :stall)
+    since = checkpoint()
+    process = start_command(command)
+    wait(5s)
+    set_peer("a", :ok)
+    expect process.wait_for_exit(2m) == 0
+    [first, second] = since.outgoing_calls("POST") else panic("it's sent twice")
+    expect since.outgoing_calls("GET").any(question => first.at + 40_000 < question.at < second.at)
+    expect first.body == second.body
   })
 }
 
@@ -453,5 +468,70 @@ test "a stop that comes while an order is being recorded keeps it from being sen
     process.signal(:term)
     expect process.wait_for_exit(1m) == 143
     expect Peers.orders.is_empty() and follow_ups().is_empty()
+  })
+}
+
+// ## Whatever fails
+// The fake itself fails a test if a part is bought twice.
+
+const mixed_rows: List<Text> = ["R1,belt,1,a", "R1,gone pump,1,b", "R2,fan,1,a", "R2,slow hose,1,b"]
+
+// Compares what a run told the clerk with what the suppliers hold once every call has arrived.
+fn expect_true_report(stdout: Str) {
+  wait(1m)
+  held = at_suppliers()
+  expect not stdout.contains("R1: ready") and not stdout.contains("R2: canceled")
+  if stdout.contains("R2: ready") {
+    expect held.has("fan confirmed") and held.has("slow hose confirmed")
+  }
+
+  for part in ["belt", "fan", "slow hose"] {
+    if held.has("{part} confirmed") and (part == "belt" or not stdout.contains("R2: ready")) {
+      expect follow_ups().any(row => row.starts_with(part))
+    }
+  }
+}
+
+fn expect_next_run_to_finish() {
+  run = run_command(command)
+  expect run.exit_code == 1 and follow_ups().is_empty()
+  expect run.stdout.contains("R1: canceled") and run.stdout.contains("R2: ready")
+  wait(1m)
+  expect at_suppliers().filter(order => order != "belt canceled")
+    == ["fan confirmed", "gone pump unavailable", "slow hose confirmed"]
+}
+
+test "whatever fails, the report is true and the next run finishes the work" {
+  set_time_limit(120s)
+  with_repairs(mixed_rows, () => {
+    run = simulate(() => run_command(command))
+    if run.exit_code is 0 | 1 | 3 { expect_true_report(run.stdout) }
+    expect_next_run_to_finish()
+  })
+}
+
+test "whenever it's stopped, with unreliable suppliers, no order is forgotten" (stop_ms: u16) {
+  set_time_limit(120s)
+  with_repairs(mixed_rows, () => {
+    set_peer("a", :flaky(50), optional: true)
+    set_peer("b", :flaky(50), optional: true)
+    process = start_command(command)
+    wait(100ms + 1ms * stop_ms)
+    process.signal(:term)
+    expect process.wait_for_exit(1s) is not none
+    expect_true_report(process.stdout())
+
+    set_peer("a", :ok)
+    set_peer("b", :ok)
+    expect_next_run_to_finish()
+  })
+}
+
+test "two clerks can run it at once" {
+  set_time_limit(120s)
+  with_repairs(mixed_rows, () => {
+    runs = simulate(only: [], () => tasks.map_index(2, _ => run_command(command)))
+    expect runs.map(run => run.exit_code).sorted() == [1, 2]
+    expect_next_run_to_finish()
   })
 }
