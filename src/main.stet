@@ -15,6 +15,11 @@ import ./resuming
 import ./suppliers { Suppliers }
 import ./worker
 
+// The rules about sending and canceling are claims of see_through, so there's no other way to do
+// so.
+claim never uses Suppliers.place except [worker.see_through]
+claim never uses Suppliers.cancel except [worker.see_through]
+
 // Orders the parts for a file of repairs.
 data Options {
   repairs: cli.File,  // a CSV file with the columns repair, part, quantity and supplier

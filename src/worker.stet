@@ -36,9 +36,28 @@ pub fn work(services: Suppliers, edit repairs: [Repair], listed_count: Size) {
   }
 }
 
+spec fn no_send_is_in_doubt() -> Bool {
+  after Suppliers.place(_, _) returned answer {
+    answer is :busy(_) | :refused(_) or Suppliers.status returned :reported(:no_such_order)
+  }
+}
+
 // An order's own task cancels it, after any call that placed it has ended. So a confirmation that
 // comes after the repair was called off can't be missed.
 fn see_through(services: Suppliers, edit order: Order, may_order: Bool) {
+  // An order that an earlier run sent isn't sent again until its supplier has denied having it.
+  claim before Suppliers.place(_, _) {
+    (old order).state is :not_ordered or Suppliers.status returned :reported(:no_such_order)
+  }
+
+  // Nor is one that this run sent, unless the answer showed that it wasn't taken.
+  claim before Suppliers.place(_, _) { no_send_is_in_doubt() }
+
+  claim if not may_order { Suppliers.place never called }
+
+  // An order is canceled only once its own repair has been called off.
+  claim before Suppliers.cancel(_, _) { ThisRepair.is_called_off returned true }
+
   await_decision(services, edit order, 0s)  // An earlier run may have sent it.
   if may_order and order.state is :not_ordered { obtain(services, edit order) }
   await_other_orders()
@@ -49,6 +68,8 @@ fn see_through(services: Suppliers, edit order: Order, may_order: Bool) {
 // up.
 fn obtain(services: Suppliers, edit order: Order) {
   for attempt in 1..=max_sends {
+    invariant no_send_is_in_doubt()
+
     answer = place(services, edit order) else return
     await_decision(services, edit order, answer.retry_after())
     if order.state is not :not_ordered or answer is :refused(_) { return }
@@ -59,6 +80,11 @@ fn obtain(services: Suppliers, edit order: Order) {
 }
 
 fn place(services: Suppliers, edit order: Order) -> Answer? {
+  // An order is in the records before it's sent.
+  claim before Suppliers.place(_, sent) {
+    Records.save_state(sent.reference, :uncertain) returned _
+  }
+
   answer = try in_turn(order.supplier, () => {
     if ThisRepair.is_called_off() { return none }
 
@@ -82,6 +108,10 @@ fn place(services: Suppliers, edit order: Order) -> Answer? {
 
 // Asks about an order for as long as it's uncertain or pending.
 fn await_decision(services: Suppliers, edit order: Order, first_retry_after: Duration) {
+  claim if order.state is :not_ordered {
+    (old order).state is :not_ordered or Suppliers.status returned :reported(:no_such_order)
+  }
+
   started = Clock.monotonic()
   var retry_after = first_retry_after
   for attempt in 1..=max_questions {
