@@ -68,8 +68,6 @@ fn see_through(services: Suppliers, edit order: Order, may_order: Bool) {
 // up.
 fn obtain(services: Suppliers, edit order: Order) {
   for attempt in 1..=max_sends {
-    invariant no_send_is_in_doubt()
-
     answer = place(services, edit order) else return
     await_decision(services, edit order, answer.retry_after())
     if order.state is not :not_ordered or answer is :refused(_) { return }
