@@ -7,6 +7,9 @@
 - **When does "no such order" count as confirmation?** An order that timed out may still be on its
   way when the supplier is asked about it. So the suppliers' contract has them act on an order within
   30 seconds or never, and "no such order" counts only if we asked after that.
+- **What if the shop keeps a part that was too late to cancel?** An order leaves the follow-up list
+  only when its supplier reports it canceled or its repair becomes ready, so that one stays listed.
+  The clerk has no way to dismiss it.
 
 ## Rules that must always hold
 1. Nothing is bought twice, even if the worker is killed, run again or run twice at once.
@@ -19,3 +22,27 @@
 6. Once it's told to stop, the worker places nothing new.
 7. No order is forgotten: each one that's still uncertain or uncanceled is in the clerk's follow-up
    list.
+
+## Other rules
+- A file with any mistake is refused whole, before anything is ordered.
+- Names of repairs and parts ignore spaces at their ends and the case of A to Z. Other columns and
+  empty rows are skipped.
+- A repair lists each part once, even across suppliers. To get more, raise the quantity.
+- Between runs, a part can be added to a repair, and one that's not ordered can be changed or
+  removed. Changing or removing any other row of a listed repair is refused.
+- A canceled repair stays canceled. To try again, list it under a new name.
+- An order that's canceled at the supplier, as by phone, calls off its repair as an unavailable part
+  does. A run asks again about an incomplete repair's confirmed orders, but not about a ready one's.
+- An earlier repair that has orders to follow up is checked, canceled and reported by every run. It
+  gets new orders only if it's in the file.
+- An order that the supplier has acknowledged is never sent again, even if it later denies having it.
+- A refusal, such as a 401, isn't retried in that run. Retry-After is obeyed, up to five minutes.
+- It works on 256 repairs at a time, with at most 16 calls open to each supplier.
+- A stop abandons the calls that are open, and makes no more, not even to cancel.
+- If the records can't be written, it stops in the same way.
+- follow-up.csv is removed when a run starts and written when it ends, so a killed run leaves none.
+  The next run's list has everything.
+- A second run on the same records is refused while the first is going. The folder has to exist, and
+  the first run says on standard error that it has started new records there.
+- The records know the suppliers as a and b, so those must stay the same two companies.
+- A supplier's address has to be https, unless it's on this machine.

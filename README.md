@@ -1,3 +1,71 @@
 # order-parts
 
-Orders the parts for a file of repairs. SPEC.md says what it has to do.
+Orders the parts for a file of repairs from two suppliers at once, and reports how each repair ended.
+If a part is unavailable, it cancels that repair's other orders. An order that times out is sent
+again only once the supplier confirms that it has no such order. SUPPLIERS.md has the suppliers' calls.
+
+## Running it
+`stet build` writes tmp/main, and `stet release` writes a release to out/.
+
+    cat > repairs.csv <<END
+    repair,part,quantity,supplier
+    R-1041,drive belt,2,a
+    R-1041,water pump,1,b
+    R-1042,fan motor,1,b
+    END
+    export SUPPLIER_A_URL=https://a.example SUPPLIER_A_TOKEN=your-token
+    export SUPPLIER_B_URL=https://b.example SUPPLIER_B_TOKEN=your-token
+    mkdir records    # only once
+    tmp/main repairs.csv records
+
+If the pump is unavailable, that prints:
+
+    R-1041: canceled
+      2 x drive belt from a: canceled
+      1 x water pump from b: unavailable
+    R-1042: ready
+      1 x fan motor from b: confirmed
+
+A repair ends as *ready*, *canceled*, *not fully canceled* or *incomplete*. Every order that the shop
+may have to pay for, in a repair that isn't ready, is listed in **records/follow-up.csv**, with its
+reference at the supplier and what to do about it.
+
+Ctrl-C, SIGTERM or SIGHUP stops it at once, and it still writes the list and the report. After a stop,
+a crash or an outage, run the same command again, and it carries on. **Always use the same records
+folder,** since that's how it knows what has been bought, and give each repair a name that's never
+used again, such as its ticket number.
+
+| Exit code | Meaning |
+|-|-|
+| 0 | Every repair in the file is ready. |
+| 1 | Some aren't, but there's nothing to follow up. |
+| 2 | It couldn't start, and ordered nothing. |
+| 3 | There are orders to follow up. |
+| 4 | The records, the list or the report couldn't be written. |
+
+After a stop, it ends by the signal that it received.
+
+A call times out after 10 s. In one run, an order is sent up to 5 times, asked about up to 15 times
+after each, and canceled up to 15 times. The pauses double from 1 s to 30 s.
+
+## What's proved
+- An order that may have gone through is sent again only after a status call has answered "no such
+  order". That answer frees only an order that's uncertain, and only after a wait of 30 s. Measuring
+  the wait, and reading the suppliers' answers, are only tested.
+- An order is sent only after it has been saved in the records as uncertain. Joining a repair with
+  its earlier record never turns an order that was sent into a new one. Writing the records, reading
+  them back and finding a repair in them are only tested.
+- An order is canceled only after its repair has been called off. That only the repair's own
+  unavailable or canceled part calls it off is only tested.
+- A repair counts as ready exactly when all its orders are confirmed, and as canceled only if none
+  is confirmed, pending or uncertain.
+- The orders chosen for follow-up are exactly those that are uncertain, pending, or confirmed for a
+  repair that isn't ready. Writing the list and the report is only tested.
+
+## What's only tested
+The rest, including that the other orders do get canceled, the pauses, and stopping. The tests run
+the whole program against fake suppliers that would sell a part twice, with lost and late calls,
+kills, power cuts, a failing disk and two runs at once. test/run.py runs the built program over real
+sockets. By hand, 100,000 repairs of three parts took 76 s and 190 MB against local suppliers.
+
+All of this relies on the suppliers keeping their contract, above all its 30 s limit on late orders.
