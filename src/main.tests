@@ -3,7 +3,8 @@ import csv
 import tasks
 import server/scenarios {
   Behavior, Checkpoint, CommandResult, Peers, checkpoint, peer_address, run_command, set_peer,
-  set_peer_behavior, start_command, wait, write_file, read_file, set_disk_fault, power_loss,
+  set_peer_behavior, start_command, wait, write_file, read_file, read_file_bytes, set_disk_fault,
+  power_loss,
 }
 import ./fake_suppliers { FakeSuppliers }
 
@@ -345,6 +346,18 @@ test "nothing is ordered without the records, or while another run has them" {
     second = run_command(command)
     expect second.exit_code == 2 and second.stderr.contains("another process is using")
     expect first.wait_for_exit(1m) == 0
+  })
+}
+
+test "damaged records are refused, and not taken for empty ones" {
+  with_repairs(["R1,belt,1,a"], () => {
+    _ = run_command(command)
+    var log = read_file_bytes("records/orders.0") else panic("the first run makes the log")
+    at = log.find_bytes("belt") else panic("the log names the part")
+    log[at] = 'm'
+    write_file("records/orders.0", log)
+    run = run_command(command)
+    expect run.exit_code == 2 and run.stderr.contains("damaged")
   })
 }
 
