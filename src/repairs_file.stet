@@ -35,7 +35,10 @@ pub fn parse(text: Str) -> List<Repair> {
     // Spreadsheets save an empty row as a line of commas.
     if reader.row.all(cell => cell.is_blank()) { continue }
 
-    row = reader.decode<Row>(csv.RecordOptions { trim_cells: true })
+    row = reader.decode<Row>(csv.RecordOptions { trim_cells: true }) catch e {
+      fail BadRow { line: e.line, problem: "{e.column}: {e.message}" }
+    }
+
     supplier = Supplier.from_name(row.supplier.lower_ascii())
       else fail BadRow { line: reader.line, problem: "the supplier must be a or b" }
 

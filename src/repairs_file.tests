@@ -29,6 +29,7 @@ test "a mistake is refused, with its line" {
   expect problem_with("repair,part,qty,supplier\n") == "line 1: no column is named quantity"
   expect problem_with(header + "R1,belt,1,c\n") == "line 2: the supplier must be a or b"
   expect problem_with(header + "R1,belt,1,a\nr1,Belt,1,b\n") == "line 3: r1 already lists Belt"
+  expect problem_with(header + "R1,belt,0,a\n") == "line 2: quantity: must be at least 1"
   row = each(",belt,1,a", "R1, ,1,a", "R1,belt,0,a", "R1,belt,,a", "R1,\"a\nb\",1,a", "R1,belt")
   expect parse(header + row) fails _
 }
