@@ -49,6 +49,12 @@ fn pauses_between(since: Checkpoint, prefix: Str) -> List<Int> {
   List.filled_by(calls.size - 1, i => (calls[i + 1].at - calls[i].at) / 1000)
 }
 
+// Has a supplier fail every call with this HTTP status and a Retry-After header.
+fn ask_to_wait(supplier: Str, status: Int, seconds: Int) {
+  behavior = Behavior { response: :status(status), headers: [("retry-after", "{seconds}")] }
+  set_peer_behavior(supplier, behavior)
+}
+
 // ## Placing orders
 
 test "each part is ordered from its supplier, and each repair is reported" {
@@ -142,10 +148,39 @@ test "a busy supplier is tried five times, with growing pauses" {
 
 test "a supplier's Retry-After is obeyed" {
   with_repairs(["R1,belt,1,a"], () => {
-    set_peer_behavior("a", Behavior { response: :status(429), headers: [("retry-after", "3")] })
+    ask_to_wait("a", 429, seconds: 3)
     since = checkpoint()
     _ = run_command(command)
     expect pauses_between(since, "POST") == [3, 3, 4, 8]
+  })
+}
+
+test "Retry-After is obeyed between questions about an order" {
+  with_repairs(["R1,stuck belt,1,a"], () => {
+    process = start_command(command)
+    wait(500ms)
+    ask_to_wait("a", each(429, 503), seconds: 20)
+    since = checkpoint()
+    expect process.wait_for_exit(10m) == 3
+    expect pauses_between(since, "GET")[..6] == [20, 20, 20, 20, 30, 30]
+  })
+}
+
+test "Retry-After is obeyed between an order that's in doubt and the first question about it" {
+  with_repairs(["R1,belt,1,a"], () => {
+    ask_to_wait("a", 503, seconds: 20)
+    since = checkpoint()
+    expect run_command(command).exit_code == 3
+    expect pauses_between(since, "")[0] == 20
+  })
+}
+
+test "Retry-After is obeyed for five minutes at most" {
+  with_repairs(["R1,belt,1,a"], () => {
+    ask_to_wait("a", 429, seconds: 3600)
+    since = checkpoint()
+    expect start_command(command).wait_for_exit(30m) == 1
+    expect pauses_between(since, "POST") == [300, 300, 300, 300]
   })
 }
 
@@ -282,6 +317,17 @@ test "a cancellation that keeps failing is tried 15 times, and reported" {
   })
 }
 
+test "Retry-After is obeyed between cancellations" {
+  with_repairs(["R1,belt,1,a", "R1,late gone pump,1,b"], () => {
+    process = start_command(command)
+    wait(2s)
+    ask_to_wait("a", each(429, 503), seconds: 20)
+    since = checkpoint()
+    expect process.wait_for_exit(10m) == 3
+    expect pauses_between(since, "POST")[..6] == [20, 20, 20, 20, 20, 30]
+  })
+}
+
 // ## Running again
 
 test "a second run reports the same, and calls nobody" {
@@ -404,6 +450,20 @@ test "a repair that's no longer in the file is checked, but gets no new orders" 
     list_repairs([])
     expect run_command(command).exit_code == 3 and follow_ups() == ["stuck belt confirmed"]
     expect at_suppliers() == ["stuck belt confirmed"]
+  })
+}
+
+test "an uncertain order stays listed after its repair has left the file, until it's settled" {
+  with_repairs(["R1,belt,1,a"], () => {
+    set_peer("a", :status(500))
+    expect run_command(command).exit_code == 3 and follow_ups() == ["belt uncertain"]
+
+    list_repairs(["R2,fan,1,b"])
+    expect run_command(command).exit_code == 3 and follow_ups() == ["belt uncertain"]
+
+    set_peer("a", :ok)
+    expect run_command(command).exit_code == 0 and follow_ups().is_empty()
+    expect at_suppliers() == ["fan confirmed"]
   })
 }
 
