@@ -39,6 +39,9 @@
 - A refusal, such as a 401, isn't retried in that run. Retry-After is obeyed, up to five minutes.
 - It works on 256 repairs at a time, with at most 16 calls open to each supplier.
 - A stop abandons the calls that are open, and makes no more, not even to cancel.
+- If the records have lost the states of some orders, a run takes every order that they don't show as
+  sent to be uncertain. So it asks first, which takes 30 s for each 256 repairs, and those rows can't
+  be changed until it has.
 - If the records can't be written, it stops in the same way.
 - follow-up.csv is removed when a run starts and written when it ends, so a killed run leaves none.
   The next run's list has everything.

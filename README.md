@@ -48,6 +48,23 @@ After a stop, it ends by the signal that it received.
 A call times out after 10 s. In one run, an order is sent up to 5 times, asked about up to 15 times
 after each, and canceled up to 15 times. The pauses double from 1 s to 30 s.
 
+## Damage to the records
+The records are a log, in orders.0 and orders.1, and a tally of its entries, in orders.tally. A kill or
+a power cut doesn't damage them. If something else does:
+
+| Damage | What the next run does |
+|-|-|
+| The log's end is cut off or garbled, or the log is an older copy, but it still names every repair | It says so, and asks for each order's status before sending it. |
+| The tally is empty or garbled | The same. |
+| The log has lost whole repairs, or has been removed | It refuses to start. List every recent repair in the file and empty orders.tally, and it asks about each order. |
+| The log is garbled before its end, or one of its files is empty | It refuses to start. Restore a backup or remove both files, and then do as in the row above. |
+
+**It can't notice** a loss if the tally was lost or set back too. That happens if the whole folder is
+emptied or restored from a backup, and it can happen if the log's end is damaged during a power cut,
+since the tally isn't synced. It would then send an order again, with the same reference. So after
+restoring a backup, empty orders.tally. And if the tally is garbled, a lost repair that isn't in the
+file is forgotten.
+
 ## What's proved
 - An order that may have gone through is sent again only after a status call has answered "no such
   order". That answer frees only an order that's uncertain, and only after a wait of 30 s. Measuring

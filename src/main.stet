@@ -49,7 +49,13 @@ fn run(options: Options) -> Exit {
   services = Suppliers.from_env()
   listed = repairs_file.parse(io.read_text(options.repairs.path()))
   var journal = records.open(options.records.path())
-  var jobs = resuming.resume(listed, journal.earlier)
+  var jobs = if journal.may_lack_sends {
+    Log.line("order-parts: the records are damaged, so each order is asked about before it's sent")
+    resuming.resume_after_loss(listed, journal.earlier)
+  } else {
+    resuming.resume(listed, journal.earlier)
+  }
+
   journal.save_repairs(jobs)
 
   // If this run is killed, an old list mustn't pass for its own.

@@ -4,7 +4,7 @@ import tasks
 import server/scenarios {
   Behavior, Checkpoint, CommandResult, Peers, checkpoint, peer_address, run_command, set_peer,
   set_peer_behavior, start_command, wait, write_file, read_file, read_file_bytes, set_disk_fault,
-  power_loss,
+  power_loss, remove_file,
 }
 import ./fake_suppliers { FakeSuppliers }
 
@@ -395,18 +395,6 @@ test "nothing is ordered without the records, or while another run has them" {
   })
 }
 
-test "damaged records are refused, and not taken for empty ones" {
-  with_repairs(["R1,belt,1,a"], () => {
-    _ = run_command(command)
-    var log = read_file_bytes("records/orders.0") else panic("the first run makes the log")
-    at = log.find_bytes("belt") else panic("the log names the part")
-    log[at] = 'm'
-    write_file("records/orders.0", log)
-    run = run_command(command)
-    expect run.exit_code == 2 and run.stderr.contains("damaged")
-  })
-}
-
 test "an order that can't be recorded isn't sent" {
   with_repairs(["R1,belt,1,a"], () => {
     set_peer("a", :down)
@@ -416,6 +404,125 @@ test "an order that can't be recorded isn't sent" {
     set_disk_fault(:error)
     expect process.wait_for_exit(1m) == 4 and Peers.orders.is_empty()
     expect process.stderr().contains("the records can't be written")
+  })
+}
+
+// ## Damaged records
+
+const log_file = "records/orders.0"
+const tally_file = "records/orders.tally"
+
+// Leaves out the zeros that keep room for later records.
+fn read_log() -> List<u8> {
+  var log = read_file_bytes(log_file) else panic("the first run makes the log")
+  log.truncate(1 + (log.find_last('\n') else panic("each record ends a line")))
+  log
+}
+
+fn run_until_killed(time: Duration) {
+  process = start_command(command)
+  wait(time)
+  process.signal(:kill)
+}
+
+test "damaged records are refused, and not taken for empty ones" {
+  with_repairs(["R1,belt,1,a"], () => {
+    _ = run_command(command)
+    var log = read_log()
+    at = log.find_bytes("belt") else panic("the log names the part")
+    log[at] = 'm'
+    write_file(log_file, log)
+    run = run_command(command)
+    expect run.exit_code == 2 and run.stderr.contains("damaged")
+  })
+}
+
+test "an order whose record was cut off the log is asked about, and isn't sent again" {
+  with_repairs(["R1,mute belt,1,a"], () => {
+    run_until_killed(5s)
+    log = read_log()
+    write_file(log_file, log[..log.size - 25])
+    since = checkpoint()
+    run = run_command(command)
+    expect run.exit_code == 0 and run.stderr.contains("asked about before it's sent")
+    expect since.outgoing_calls("POST").is_empty() and since.outgoing_calls("GET").size == 1
+    expect run_command(command) == CommandResult { stdout: run.stdout }
+  })
+}
+
+test "an order whose record was cut off is listed, though its repair has left the file" {
+  with_repairs(["R1,mute belt,1,a", "R1,stuck pump,1,b"], () => {
+    set_peer("b", :down)
+    run_until_killed(500ms)
+    log = read_log()
+    part_at = log.find_bytes("stuck pump") else panic("the log names the part")
+    rest_of_listing = log[part_at..].find_bytes("\n\n") else panic("other records follow")
+    write_file(log_file, log[..=part_at + rest_of_listing])
+    list_repairs([])
+    expect run_command(command).exit_code == 3
+    expect follow_ups() == ["mute belt confirmed", "stuck pump uncertain"]
+  })
+}
+
+test "a log that has lost a whole repair is refused, until the clerk empties the tally" {
+  with_repairs(["R1,belt,1,a"], () => {
+    _ = run_command(command)
+    earlier_log = read_log()
+    list_repairs(["R2,fan,1,a"])
+    _ = run_command(command)
+    if each(true, false) {
+      write_file(log_file, earlier_log)
+    } else {
+      for name in [log_file, "records/orders.1"] { remove_file(name) }
+    }
+
+    since = checkpoint()
+    for _ in 0..2 {
+      run = run_command(command)
+      expect run.exit_code == 2 and run.stderr.contains("have lost some repairs")
+    }
+
+    expect since.outgoing_calls("").is_empty()
+    list_repairs(["R1,belt,1,a", "R2,fan,1,a", "R3,hose,1,b"])
+    write_file(tally_file, "")
+    expect run_command(command).exit_code == 0 and since.outgoing_calls("POST").size == 1
+  })
+}
+
+test "wherever the log is cut or a byte of it is changed, nothing is bought twice" {
+  set_time_limit(120s)
+  run_as_written()  // It does its own damage.
+  with_repairs(["R1,belt,1,a", "R2,mute fan,1,b"], () => {
+    run_until_killed(5s)
+    var log = read_log()
+    at = each(0..log.size)
+    if each(true, false) { log.truncate(at) } else { log[at] ^= 1 }
+    write_file(log_file, log)
+
+    since = checkpoint()
+    expect run_command(command).exit_code is 0 | 2
+    expect since.outgoing_calls("POST").is_empty()
+  })
+}
+
+test "a kill or a power cut isn't taken for damage" {
+  with_repairs(["R1,mute belt,1,a", "R1,pump,1,b"], () => {
+    set_peer("b", :down)
+    run_until_killed(500ms)
+    if each(true, false) { power_loss() }
+    set_peer("b", :ok)
+    run = run_command(command)
+    expect run.exit_code == 0 and not run.stderr.contains("order-parts:")
+  })
+}
+
+test "records from a version that kept no tally are taken as they are" {
+  with_repairs(["R1,belt,1,a"], () => {
+    _ = run_command(command)
+    remove_file(tally_file)
+    list_repairs(["R1,belt,1,a", "R2,fan,1,a"])
+    since = checkpoint()
+    expect run_command(command).exit_code == 0 and since.outgoing_calls("").size == 1
   })
 }
 

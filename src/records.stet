@@ -5,6 +5,7 @@ import io
 import server/wal
 import ./orders { State }
 import ./repairs { Repair, name_key }
+import ./tally { Tally }
 
 type Entry =
   | listed(List<Repair>)  // These replace any earlier repairs with the same names.
@@ -17,6 +18,9 @@ pub shared port Records = Journal { save_state }
 
 pub type Journal {
   log: wal.BlockingLog,
+  tally: Tally,
+  tally_file: io.File,
+  pub readonly may_lack_sends: Bool,  // An order that `earlier` doesn't show as sent may have been.
   pub readonly earlier: Map<Text, Repair>,  // As earlier runs left them, by their name_key.
 }
 
@@ -29,7 +33,26 @@ pub fn open(folder: Path) -> Journal {
 
   var history = History {}
   log = wal.open_blocking(folder, "orders", record => history.replay(record))
-  Journal { log, earlier: history.repairs }
+  tally_file = as_cleanup(() => open_tally("{folder}/orders.tally", history.tally))
+  loss = history.tally.loss_since(as_cleanup(() => tally_file.read_all()))
+  if loss is :repairs {
+    fail error.other(
+      "the records are damaged, and have lost some repairs. To ask the suppliers about those, list every recent repair in the file, empty orders.tally in the records folder, and run this again"
+    )
+  }
+
+  Journal {
+    log,
+    tally: history.tally,
+    tally_file,
+    may_lack_sends: loss is not :nothing,
+    earlier: history.repairs,
+  }
+}
+
+fn open_tally(path: Path, current: Tally) -> io.File {
+  if not io.exists(path) { io.save(path, current.encode()) }
+  io.open_to_write(path, create: false)
 }
 
 // Saves those of the repairs that are new or have changed.
@@ -40,11 +63,25 @@ pub fn Journal.save_repairs(edit self, jobs: [Repair]) {
 
 fn Journal.save_state(edit self, reference: Str, state: State) fails error.Error {
   @add(:changed(reference, state))
+
+  // This isn't synced, which would double the time that a save takes.
+  as_cleanup(() => @tally_file.write_at(0, @tally.encode())) catch e { fail error.other("{e}") }
 }
 
-fn Journal.add(edit self, entry: Entry) { as_cleanup(() => @log.append(bytes.encode(entry))) }
+fn Journal.add(edit self, entry: Entry) {
+  as_cleanup(() => @log.append(bytes.encode(entry)))
+  count(edit @tally, entry)
+}
+
+fn count(edit tally: Tally, entry: Entry) {
+  match entry {
+    :listed(_) => tally.listings += 1
+    :changed(_, _) => tally.changes += 1
+  }
+}
 
 type History {
+  tally: Tally = Tally {},
   repairs: Map<Text, Repair> = Map(),
   // For each reference, its repair's key and its index there.
   places: Map<Text, (Text, Int)> = Map(),
@@ -53,6 +90,7 @@ type History {
 // Returns false if the record makes no sense.
 fn History.replay(edit self, record: [u8]) -> Bool {
   entry = bytes.try_decode<Entry>(record) else return false
+  count(edit @tally, entry)
   match entry {
     :listed(listed) => for repair in listed {
       key = name_key(repair.name)

@@ -31,6 +31,22 @@ pub fn resume(listed: [Repair], earlier: Map<Text, Repair>) -> List<Repair> {
   jobs
 }
 
+// Does the same for records that have lost their end. Any order may have been sent without their
+// showing it, so each is uncertain until its supplier has been asked.
+pub fn resume_after_loss(listed: [Repair], earlier: Map<Text, Repair>) -> List<Repair> {
+  var doubted = copy earlier
+  for _, edit past in doubted { doubt_unsent(edit past) }
+  var jobs = resume(listed, doubted)
+  for edit repair in jobs { doubt_unsent(edit repair) }
+  jobs
+}
+
+fn doubt_unsent(edit repair: Repair) {
+  for edit order in repair.orders {
+    if order.state is :not_ordered { order.state = :uncertain }
+  }
+}
+
 fn carry_over(edit repair: Repair, past: Repair) {
   // An order that an earlier run sent is still listed, and isn't taken for a new one.
   claim if succeeds {
