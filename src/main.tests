@@ -2,11 +2,12 @@
 import csv
 import tasks
 import server/scenarios {
-  Behavior, Checkpoint, CommandResult, Peers, checkpoint, peer_address, run_command, set_peer,
-  set_peer_behavior, start_command, wait, write_file, read_file, read_file_bytes, set_disk_fault,
-  power_loss, remove_file,
+  Behavior, Checkpoint, CommandResult, PeerResponse, Peers, checkpoint, peer_address, run_command,
+  set_peer, set_peer_behavior, start_command, wait, write_file, read_file, read_file_bytes,
+  set_disk_fault, power_loss, remove_file,
 }
 import ./fake_suppliers { FakeSuppliers }
+import ./shop_model { Part, RepairName, Rows }
 
 with scenarios, Peers = FakeSuppliers {}
 
@@ -37,11 +38,13 @@ fn at_suppliers() -> List<Text> {
   Peers.orders.map((_, order) => "{order.part} {order.status(now)}").sorted()
 }
 
-// The follow-up list, as "part state" for each row.
-fn follow_ups() -> List<Text> {
+fn follow_up_rows() -> List<List<Text>> {
   rows = csv.rows(read_file("records/follow-up.csv") else panic("there's no follow-up list"), ',')
-  rows[1..].map(row => "{row[1]} {row[5]}")
+  copy rows[1..]
 }
+
+// The follow-up list, as "part state" for each row.
+fn follow_ups() -> List<Text> { follow_up_rows().map(row => "{row[1]} {row[5]}") }
 
 // The whole seconds between each of these calls and the next.
 fn pauses_between(since: Checkpoint, prefix: Str) -> List<Int> {
@@ -651,6 +654,21 @@ test "a stop that comes while an order is being recorded keeps it from being sen
   })
 }
 
+test "a stop that comes while it's starting still lists what a killed run left open" {
+  with_repairs(["R1,mute belt,1,a"], () => {
+    run_until_killed(5s)
+    list_repairs(["R2,fan,1,a"])
+    set_disk_fault(each(:slow(2s), :stalled("repairs.csv"), :stalled("records")))
+    since = checkpoint()
+    process = start_command(command)
+    wait(1s)
+    process.signal(:term)
+    set_disk_fault(:ok)
+    expect process.wait_for_exit(1m) == 143 and follow_ups() == ["mute belt uncertain"]
+    expect since.outgoing_calls("").is_empty()
+  })
+}
+
 // ## Whatever fails
 // The fake itself fails a test if a part is bought twice.
 
@@ -713,5 +731,120 @@ test "two clerks can run it at once" {
     runs = simulate(only: [], () => tasks.map_index(2, _ => run_command(command)))
     expect runs.map(run => run.exit_code).sorted() == [1, 2]
     expect_next_run_to_finish()
+  })
+}
+
+// ## Whatever the file
+// These run generated files, and judge the outcome by shop_model.
+
+fn with_parts(rows: Rows, story: fn([Part])) {
+  parts = shop_model.parts_of(rows)
+  with_repairs(parts.map(part => part.line()), () => story(parts))
+}
+
+// Each repair's parts as the suppliers hold them, once every call has arrived.
+fn held_repairs(parts: [Part]) -> List<List<Part>> {
+  wait(1m)
+  now = Clock.now()
+  held = Map.of(Peers.orders.values(), order => (order.part, order.status(now)))
+  shop_model.by_repair(parts.map(part => Part { ..part, status: held.get(part.name) }))
+}
+
+fn listed_parts() -> List<Text> { follow_up_rows().map(row => row[1]) }
+
+fn expect_true_outcome(parts: [Part], report: Str) {
+  for repair in held_repairs(parts) { shop_model.expect_true(repair, report, listed_parts()) }
+}
+
+fn expect_run_to_finish(parts: [Part]) {
+  list_repairs(parts.map(part => part.line()))
+  for supplier in ["a", "b"] { set_peer(supplier, :ok, optional: true) }
+  run = run_command(command)
+  listed = listed_parts()
+  for repair in held_repairs(parts) {
+    shop_model.expect_true(repair, run.stdout, listed)
+    shop_model.expect_finished(repair, run.stdout, listed)
+  }
+
+  any_gone = parts.any(part => part.row.kind.is_gone)
+  expect run.exit_code == if not listed.is_empty() { 3 } else if any_gone { 1 } else { 0 }
+}
+
+table Service | response: PeerResponse {
+  working     | :ok
+  flaky       | :flaky(50)
+  delayed     | :late(29s)
+  failing     | :status(500)
+  down        | :down
+  refusing    | :status(401)
+}
+
+type Interruption = stop | kill | power_cut
+
+data Run {
+  at_a: Service,
+  at_b: Service,
+  left_out: RepairName?,
+  interruption: Interruption?,
+  after_ms: u16,
+}
+
+type Runs = List<Run> where it.size <= 3
+
+fn play(run: Run, parts: [Part]) {
+  list_repairs(parts.filter(part => part.row.repair != run.left_out).map(part => part.line()))
+  set_peer("a", run.at_a.response, optional: true)
+  set_peer("b", run.at_b.response, optional: true)
+  process = start_command(command)
+  wait(100ms + 1ms * run.after_ms)
+  match run.interruption {
+    none => expect process.wait_for_exit(1h) is 0 | 1 | 3
+    some(:stop) => {
+      process.signal(:term)
+      expect process.wait_for_exit(1s) is 0 | 1 | 3 | 143
+    }
+    some(:kill) => return process.signal(:kill)
+    some(:power_cut) => return power_loss()
+  }
+
+  expect_true_outcome(parts, process.stdout())
+}
+
+test "through any runs, each report is true and the last finishes" (rows: Rows, runs: Runs) {
+  set_time_limit(120s)
+  with_parts(rows, parts => {
+    for run in runs { play(run, parts) }
+    expect_run_to_finish(parts)
+  })
+}
+
+test "whatever fails, for any file, the report is true and the next run finishes" (rows: Rows) {
+  set_time_limit(120s)
+  with_parts(rows, parts => {
+    since = checkpoint()
+    run = simulate(() => run_command(command))
+
+    // A signal can end it before main has begun, and then it does nothing at all.
+    was_stopped_at_work = run.exit_code == 143 and not since.outgoing_calls("").is_empty()
+    if run.exit_code is 0 | 1 | 3 or was_stopped_at_work { expect_true_outcome(parts, run.stdout) }
+    expect_run_to_finish(parts)
+  })
+}
+
+test "however much is cut off the log, the work is finished" (rows: Rows, kill_ms: u16, cut: u8) {
+  set_time_limit(120s)
+  with_parts(rows, parts => {
+    run_until_killed(100ms + 1ms * kill_ms)
+    log = read_log()
+    header_size = 15
+    write_file(log_file, log[..max(log.size - cut, header_size)])
+    run = run_command(command)
+    if run.stderr.contains("have lost some repairs") {
+      write_file(tally_file, "")
+    } else {
+      expect_true_outcome(parts, run.stdout)
+    }
+
+    expect_run_to_finish(parts)
   })
 }
