@@ -32,7 +32,8 @@
   removed. Changing or removing any other row of a listed repair is refused.
 - A canceled repair stays canceled. To try again, list it under a new name.
 - An order that's canceled at the supplier, as by phone, calls off its repair as an unavailable part
-  does. A run asks again about an incomplete repair's confirmed orders, but not about a ready one's.
+  does. A run asks again about an incomplete repair's confirmed orders, even if the file has dropped
+  the parts that it lacked, but not about a ready one's.
 - An earlier repair that has orders to follow up is checked, canceled and reported by every run. It
   gets new orders only if it's in the file.
 - An order that the supplier has acknowledged is never sent again, even if it later denies having it.

@@ -386,6 +386,16 @@ test "a repair isn't ready if the clerk canceled one of its orders between runs"
   })
 }
 
+test "nor is it ready if the clerk then removed the part that it lacked" {
+  with_repairs(["R1,belt,1,a", "R1,pump,1,b"], () => {
+    set_peer("b", :down)
+    _ = run_command(command)
+    Peers.decide("belt", "canceled")
+    list_repairs(["R1,belt,1,a"])
+    expect run_command(command).stdout == "R1: canceled\n  1 x belt from a: canceled\n"
+  })
+}
+
 test "nothing is ordered without the records, or while another run has them" {
   with_repairs(["R1,slow belt,1,a"], () => {
     expect run_command("repairs.csv recrods").exit_code == 2 and Peers.orders.is_empty()

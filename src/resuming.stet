@@ -27,7 +27,10 @@ pub fn resume(listed: [Repair], earlier: Map<Text, Repair>) -> List<Repair> {
     if not listed_keys.has(key) and not past.loose_ends().is_empty() { jobs.push(past) }
   }
 
-  for edit repair in jobs { recheck_if_incomplete(edit repair) }
+  for edit repair in jobs {
+    if repair.outcome() is :incomplete { recheck(edit repair) }
+  }
+
   jobs
 }
 
@@ -72,6 +75,9 @@ fn carry_over(edit repair: Repair, past: Repair) {
       order.state = sent.state
     }
   }
+
+  // The file may have dropped the part that it lacked, so that it now looks ready.
+  if past.outcome() is :incomplete { recheck(edit repair) }
 }
 
 fn is_same_purchase(one: Order, other: Order) -> Bool {
@@ -81,8 +87,7 @@ fn is_same_purchase(one: Order, other: Order) -> Bool {
 }
 
 // The clerk may have canceled an incomplete repair's orders by phone, so they're confirmed anew.
-fn recheck_if_incomplete(edit repair: Repair) {
-  if repair.outcome() is not :incomplete { return }
+fn recheck(edit repair: Repair) {
   for edit order in repair.orders {
     if order.state is :confirmed { order.state = :pending }
   }
