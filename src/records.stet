@@ -3,7 +3,7 @@ import bytes { Bytes }
 import error
 import io
 import server/wal
-import ./orders { State }
+import ./orders { Order, State }
 import ./repairs { Repair, name_key }
 import ./tally { Tally }
 
@@ -23,6 +23,8 @@ pub type Journal {
   pub readonly may_lack_sends: Bool,  // An order that `earlier` doesn't show as sent may have been.
   pub readonly earlier: Map<Text, Repair>,  // As earlier runs left them, by their name_key.
 }
+  claim every key, repair in @earlier { key == name_key(repair.name) }
+  claim every _, repair in @earlier { repair.are_references_distinct() }
 
 // No other run can open the folder until this one ends.
 pub fn open(folder: Path) -> Journal {
@@ -57,11 +59,26 @@ fn open_tally(path: Path, current: Tally) -> io.File {
 
 // Saves those of the repairs that are new or have changed.
 pub fn Journal.save_repairs(edit self, jobs: [Repair]) {
+  claim if succeeds {
+    every job in jobs {
+      @earlier.get(name_key(job.name)) == job
+        or any Journal.add(_, entry) returned _ { entry is :listed(listed) and listed.has(job) }
+    }
+  }
+
   changed = jobs.filter(repair => @earlier.get(name_key(repair.name)) != repair)
   if not changed.is_empty() { @add(:listed(changed)) }
 }
 
 fn Journal.save_state(edit self, reference: Str, state: State) fails error.Error {
+  claim if succeeds {
+    any Journal.add(_, entry) returned _ {
+      entry is :changed(saved_reference, saved_state)
+        and saved_reference == reference
+        and saved_state == state
+    }
+  }
+
   @add(:changed(reference, state))
 
   // This isn't synced, which would double the time that a save takes.
@@ -69,6 +86,10 @@ fn Journal.save_state(edit self, reference: Str, state: State) fails error.Error
 }
 
 fn Journal.add(edit self, entry: Entry) {
+  claim if succeeds {
+    any wal.BlockingLog.append(_, record) returned _ { bytes.spells(record, entry) }
+  }
+
   as_cleanup(() => @log.append(bytes.encode(entry)))
   count(edit @tally, entry)
 }
@@ -86,25 +107,119 @@ type History {
   // For each reference, its repair's key and its index there.
   places: Map<Text, (Text, Int)> = Map(),
 }
-
-// Returns false if the record makes no sense.
-fn History.replay(edit self, record: [u8]) -> Bool {
-  entry = bytes.try_decode<Entry>(record) else return false
-  count(edit @tally, entry)
-  match entry {
-    :listed(listed) => for repair in listed {
-      key = name_key(repair.name)
-      for index, order in repair.orders { @places[order.reference] = (key, index) }
-      @repairs[key] = repair
-    }
-    :changed(reference, state) => {
-      (key, index) = @places.get(reference) else return false
-      edit repair = @repairs.get(key) else return false
-      edit order = repair.orders.get(index) else return false
-      if order.reference != reference { return false }
-      order.state = state
+  // Every repair can be found by its name, and every order by its reference.
+  claim every key, repair in @repairs { key == name_key(repair.name) }
+  claim every key, repair in @repairs {
+    every index, order in repair.orders {
+      @places.get(order.reference) is some((its_key, its_index))
+        and its_key == key
+        and its_index == index
     }
   }
 
+// Whether `now` has these repairs under their names, and every other one as `was` has it.
+spec fn is_relisted(now: Map<Text, Repair>, was: Map<Text, Repair>, listed: [Repair]) -> Bool {
+  every key: Text {
+    if any repair in listed { name_key(repair.name) == key } {
+      any repair in listed { name_key(repair.name) == key and now.get(key) == repair }
+    } else {
+      now.get(key) == was.get(key)
+    }
+  }
+}
+
+// Whether `now` is just `was`, with the order that has this reference in this state.
+spec fn is_changed(
+  now: Map<Text, Repair>,
+  was: Map<Text, Repair>,
+  reference: Str,
+  state: State,
+) -> Bool {
+  now.size == was.size and every key, past in was {
+    now.get(key) is some(repair)
+      and repair.name == past.name
+      and repair.orders.size == past.orders.size
+      and every index, order in past.orders {
+        repair.orders[index]
+          == if order.reference == reference { Order { ..order, state } } else { order }
+      }
+  }
+}
+
+// Returns false if the record makes no sense.
+fn History.replay(edit self, record: [u8]) -> Bool {
+  // A record is read back as the entry that was saved, and has that effect and no other.
+  claim every entry: Entry {
+    if result and bytes.spells(record, entry) {
+      match entry {
+        :listed(listed) => is_relisted(@repairs, old @repairs, listed)
+        :changed(reference, state) => is_changed(@repairs, old @repairs, reference, state)
+      }
+    }
+  }
+
+  entry = bytes.try_decode<Entry>(record) else return false
+  count(edit @tally, entry)
+  match entry {
+    :listed(listed) => @list_all(listed)
+    :changed(reference, state) => @change(reference, state)
+  }
+}
+
+fn History.list_all(edit self, listed: [Repair]) -> Bool {
+  claim if result { is_relisted(@repairs, old @repairs, listed) }
+
+  for done, repair in listed {
+    invariant is_relisted(@repairs, old @repairs, listed[..done])
+
+    if not @list(repair) { return false }
+  }
+
+  true
+}
+
+// Refuses a repair if one of its references would name two orders.
+fn History.list(edit self, repair: Repair) -> Bool {
+  claim if result { @repairs.get(name_key(repair.name)) == repair }
+  claim every other: Text {
+    other == name_key(repair.name) or @repairs.get(other) == (old @repairs).get(other)
+  }
+
+  key = name_key(repair.name)
+  if not repair.has_distinct_references() { return false }
+  if repair.orders.any(order => @places.get(order.reference) is some((owner, _)) and owner != key) {
+    return false
+  }
+
+  for index, order in repair.orders {
+    invariant every i in 0..index {
+      @places.get(repair.orders[i].reference) is some((its_key, its_index))
+        and its_key == key
+        and its_index == i
+    }
+
+    invariant every reference, place in old @places {
+      if place.0 != key { @places.get(reference) == place }
+    }
+
+    @places[order.reference] = (key, index)
+  }
+
+  @repairs[key] = repair
+  true
+}
+
+fn History.change(edit self, reference: Str, state: State) -> Bool {
+  claim result == any _, repair in old @repairs {
+    any order in repair.orders { order.reference == reference }
+  }
+
+  claim if result { is_changed(@repairs, old @repairs, reference, state) }
+
+  (key, index) = @places.get(reference) else return false
+  edit repair = @repairs.get(key) else return false
+  edit order = repair.orders.get(index) else return false
+  if order.reference != reference { return false }
+  order.state = state
   true
 }

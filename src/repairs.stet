@@ -6,6 +6,23 @@ pub data Repair { name: Text, orders: List<Order> }
 // Names that differ only in their capitals are the same, or retyping one would buy its parts again.
 pub fn name_key(name: Str) -> Text { name.lower_ascii() }
 
+pub spec fn Repair.are_references_distinct(self) -> Bool {
+  every i, one in @orders {
+    every j, other in @orders { i == j or one.reference != other.reference }
+  }
+}
+
+pub fn Repair.has_distinct_references(self) -> Bool {
+  claim result == @are_references_distinct()
+
+  var seen = Set<Text>()
+  for order in @orders {
+    if not seen.add(order.reference) { return false }
+  }
+
+  true
+}
+
 pub table Outcome | label: Str {
   ready           | "ready"
   canceled        | "canceled"
