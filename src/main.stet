@@ -46,6 +46,25 @@ fn complain(exit: Exit, message: LogLine) -> Exit {
 
 // Fails only if it can't start, and then nothing has been ordered.
 fn run(options: Options) -> Exit {
+  // The worker gets the file's repairs only once they've been joined with the records, and saved.
+  claim before worker.work(_, jobs, _) {
+    any records.open(_) returned journal {
+      if journal.may_lack_sends {
+        any resuming.resume_after_loss(_, earlier) returned resumed {
+          identical(earlier, journal.earlier) and resumed == jobs
+        }
+      } else {
+        any resuming.resume(_, earlier) returned resumed {
+          identical(earlier, journal.earlier) and resumed == jobs
+        }
+      }
+    }
+  }
+
+  claim before worker.work(_, jobs, _) {
+    any records.Journal.save_repairs(_, saved) returned _ { saved == jobs }
+  }
+
   services = Suppliers.from_env()
   listed = repairs_file.parse(io.read_text(options.repairs.path()))
   var journal = records.open(options.records.path())
