@@ -7,6 +7,7 @@ import client
 import io
 import sockets
 import tasks
+import ./progress { Progress }
 import ./records { Records }
 import ./repairs { Repair }
 import ./repairs_file
@@ -19,6 +20,7 @@ import ./worker
 // so.
 claim never uses Suppliers.place except [worker.see_through]
 claim never uses Suppliers.cancel except [worker.see_through]
+claim never uses Progress.call_off except [worker.see_through]
 
 // Orders the parts for a file of repairs.
 data Options {

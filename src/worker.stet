@@ -3,7 +3,10 @@ import backoff
 import semaphore
 import tasks
 import ./orders { Order, State, Supplier }
-import ./progress { Progress, ThisRepair, await_other_orders, sleep_unless_called_off }
+import ./progress {
+  Progress, ThisRepair, await_other_orders, is_told_to_stop, sleep_unless_called_off,
+  sleep_unless_stopped,
+}
 import ./records { Records }
 import ./repairs { Repair }
 import ./suppliers { Answer, Suppliers }
@@ -27,14 +30,36 @@ pub fn work(services: Suppliers, edit repairs: [Repair], listed_count: Size) {
   with TurnsAtA = semaphore.Semaphore.new(max_calls_per_supplier),
       TurnsAtB = semaphore.Semaphore.new(max_calls_per_supplier) {
     tasks.each(edit repairs, max_tasks: max_repairs_at_once, (index, repair) => {
-      with ThisRepair = Progress.of(repair) {
-        tasks.each(edit repair.orders, (_, order) => {
-          see_through(services, edit order, may_order: index < listed_count)
-        })
-      }
+      work_on(services, edit repair, may_order: index < listed_count)
     })
   }
 }
+
+fn work_on(services: Suppliers, edit repair: Repair, may_order: Bool) {
+  // A repair's orders share a Progress that's made from it, and that no other repair can reach.
+  claim Progress.of.calls.size == 1
+  claim before Progress.of(given) { given == old repair }
+
+  with ThisRepair = Progress.of(repair) {
+    tasks.each(edit repair.orders, (_, order) => see_through(services, edit order, may_order))
+  }
+}
+
+spec fn is_same_purchase(one: Order, other: Order) -> Bool {
+  one.reference == other.reference
+    and one.supplier == other.supplier
+    and one.part == other.part
+    and one.quantity == other.quantity
+}
+
+// Whether a supplier has said that the order is unavailable or canceled.
+spec fn is_reported_lost() -> Bool {
+  Suppliers.place returned :reported(:unavailable | :canceled)
+    or Suppliers.status returned :reported(:unavailable | :canceled)
+    or Suppliers.cancel returned :reported(:unavailable | :canceled)
+}
+
+spec fn is_any_loss_passed_on() -> Bool { not is_reported_lost() or ThisRepair.call_off called }
 
 spec fn no_send_is_in_doubt() -> Bool {
   after Suppliers.place(_, _) returned answer {
@@ -58,6 +83,33 @@ fn see_through(services: Suppliers, edit order: Order, may_order: Bool) {
   // An order is canceled only once its own repair has been called off.
   claim before Suppliers.cancel(_, _) { ThisRepair.is_called_off returned true }
 
+  // A repair is called off only at a supplier's word about one of its own orders.
+  claim before ThisRepair.call_off() { is_reported_lost() }
+  claim before Suppliers.place(_, named) { is_same_purchase(named, old order) }
+  claim before Suppliers.status(_, named) { is_same_purchase(named, old order) }
+  claim before Suppliers.cancel(_, named) { is_same_purchase(named, old order) }
+  claim before Records.save_state(reference, _) { reference == (old order).reference }
+
+  // An order that's lost calls its repair off before the others stop waiting for it.
+  claim before await_other_orders() { is_any_loss_passed_on() }
+
+  // Each order waits for the others, isn't placed after that, and is withdrawn if the repair has
+  // been called off by then.
+  claim before Suppliers.place(_, _) { not await_other_orders called }
+  claim if succeeds { await_other_orders called }
+  claim if succeeds {
+    after await_other_orders() returned _ {
+      ThisRepair.is_called_off returned false or withdraw returned _
+    }
+  }
+
+  // Nothing is placed after a stop. The worker looks for one after each save, which holds up the
+  // news of it, and just before it sends.
+  claim before Suppliers.place(_, _) {
+    last is_told_to_stop returned false
+      and after Records.save_state(_, _) returned _ { sleep_unless_called_off returned true }
+  }
+
   await_decision(services, edit order, 0s)  // An earlier run may have sent it.
   if may_order and order.state is :not_ordered { obtain(services, edit order) }
   await_other_orders()
@@ -67,7 +119,12 @@ fn see_through(services: Suppliers, edit order: Order, may_order: Bool) {
 // Works on an order until its supplier has decided, its repair is called off or it's time to give
 // up.
 fn obtain(services: Suppliers, edit order: Order) {
+  proved require order.state is :not_ordered
+  claim if succeeds { is_any_loss_passed_on() }
+
   for attempt in 1..=max_sends {
+    invariant order.state is :not_ordered and is_any_loss_passed_on()
+
     answer = place(services, edit order) else return
     await_decision(services, edit order, answer.retry_after())
     if order.state is not :not_ordered or answer is :refused(_) { return }
@@ -78,6 +135,8 @@ fn obtain(services: Suppliers, edit order: Order) {
 }
 
 fn place(services: Suppliers, edit order: Order) -> Answer? {
+  claim if succeeds { is_any_loss_passed_on() }
+
   // An order is in the records before it's sent.
   claim before Suppliers.place(_, sent) {
     Records.save_state(sent.reference, :uncertain) returned _
@@ -106,6 +165,7 @@ fn place(services: Suppliers, edit order: Order) -> Answer? {
 
 // Asks about an order for as long as it's uncertain or pending.
 fn await_decision(services: Suppliers, edit order: Order, first_retry_after: Duration) {
+  claim if succeeds { is_any_loss_passed_on() }
   claim if order.state is :not_ordered {
     (old order).state is :not_ordered or Suppliers.status returned :reported(:no_such_order)
   }
@@ -113,6 +173,8 @@ fn await_decision(services: Suppliers, edit order: Order, first_retry_after: Dur
   started = Clock.monotonic()
   var retry_after = first_retry_after
   for attempt in 1..=max_questions {
+    invariant is_any_loss_passed_on()
+
     if order.state is not :uncertain | :pending { return }
     if not sleep_unless_called_off(pause(attempt, retry_after)) { return }
 
@@ -126,6 +188,19 @@ fn await_decision(services: Suppliers, edit order: Order, first_retry_after: Dur
 
 // Cancels an order, again and again if need be, until nothing can be owed for it.
 fn withdraw(services: Suppliers, edit order: Order) {
+  // It gives up only if the supplier refuses, after 15 tries, or at a stop.
+  claim if succeeds and order.state.may_stand {
+    Suppliers.cancel returned :refused(_)
+      or Suppliers.cancel.calls.size == 15
+      or in_turn returned none
+      or sleep_unless_stopped returned false
+  }
+
+  // And only the supplier's word shows that nothing is owed.
+  claim if (old order).state.may_stand and not order.state.may_stand {
+    Suppliers.cancel returned :reported(:canceled | :unavailable | :no_such_order)
+  }
+
   if not order.state.may_stand { return }
 
   started = Clock.monotonic()
@@ -134,7 +209,7 @@ fn withdraw(services: Suppliers, edit order: Order) {
     answer = in_turn(order.supplier, () => services.cancel(order)) else return
     learn(edit order, answer, waited)
     if not order.state.may_stand or answer is :refused(_) or attempt == max_cancels { return }
-    if tasks.sleep(pause(attempt, answer.retry_after())) is not :woke { return }
+    if not sleep_unless_stopped(pause(attempt, answer.retry_after())) { return }
   }
 }
 
