@@ -67,6 +67,27 @@ spec fn no_send_is_in_doubt() -> Bool {
   }
 }
 
+// Whether the supplier denied having the order, in a call that began after the clock had been read
+// twice, at least 30 s apart.
+spec fn is_denied_after_wait() -> Bool {
+  any read_clock() returned start {
+    not after read_clock() returned now {
+      not (now - start >= 30s
+        and (Suppliers.status returned :reported(:no_such_order)
+          or Suppliers.cancel returned :reported(:no_such_order)))
+    }
+  }
+}
+
+// Whether no earlier send can have gone through or be on its way. `initial` is the state in which
+// earlier runs left the order.
+spec fn is_free_to_send(initial: State) -> Bool {
+  (initial is :not_ordered or is_denied_after_wait())
+    and after Suppliers.place(_, _) returned answer {
+      answer is :busy(_) | :refused(_) or is_denied_after_wait()
+    }
+}
+
 // An order's own task cancels it, after any call that placed it has ended. So a confirmation that
 // comes after the repair was called off can't be missed.
 fn see_through(services: Suppliers, edit order: Order, may_order: Bool) {
@@ -77,6 +98,13 @@ fn see_through(services: Suppliers, edit order: Order, may_order: Bool) {
 
   // Nor is one that this run sent, unless the answer showed that it wasn't taken.
   claim before Suppliers.place(_, _) { no_send_is_in_doubt() }
+
+  // The denial counts only if it was asked for 30 s after the send had ended, or after this run
+  // took the order up. Nor do the records free an order for a later run any sooner.
+  claim before Suppliers.place(_, _) { is_free_to_send((old order).state) }
+  claim before Records.save_state(_, state) {
+    state is not :not_ordered or is_free_to_send((old order).state)
+  }
 
   claim if not may_order { Suppliers.place never called }
 
@@ -165,12 +193,16 @@ fn place(services: Suppliers, edit order: Order) -> Answer? {
 
 // Asks about an order for as long as it's uncertain or pending.
 fn await_decision(services: Suppliers, edit order: Order, first_retry_after: Duration) {
+  claim if order.state is :not_ordered {
+    (old order).state is :not_ordered or is_denied_after_wait()
+  }
+
   claim if succeeds { is_any_loss_passed_on() }
   claim if order.state is :not_ordered {
     (old order).state is :not_ordered or Suppliers.status returned :reported(:no_such_order)
   }
 
-  started = Clock.monotonic()
+  started = read_clock()
   var retry_after = first_retry_after
   for attempt in 1..=max_questions {
     invariant is_any_loss_passed_on()
@@ -178,7 +210,7 @@ fn await_decision(services: Suppliers, edit order: Order, first_retry_after: Dur
     if order.state is not :uncertain | :pending { return }
     if not sleep_unless_called_off(pause(attempt, retry_after)) { return }
 
-    waited = Clock.monotonic() - started
+    waited = read_clock() - started
     answer = in_turn(order.supplier, () => services.status(order)) else return
     learn(edit order, answer, waited)
     if answer is :refused(_) { return }
@@ -203,9 +235,9 @@ fn withdraw(services: Suppliers, edit order: Order) {
 
   if not order.state.may_stand { return }
 
-  started = Clock.monotonic()
+  started = read_clock()
   for attempt in 1..=max_cancels {
-    waited = Clock.monotonic() - started
+    waited = read_clock() - started
     answer = in_turn(order.supplier, () => services.cancel(order)) else return
     learn(edit order, answer, waited)
     if not order.state.may_stand or answer is :refused(_) or attempt == max_cancels { return }
@@ -232,6 +264,13 @@ fn move_to(edit order: Order, state: State) {
 
   // Nothing is canceled until the reason is saved, so a later run can't take the repair up again.
   if state.is_lost { ThisRepair.call_off() }
+}
+
+// Claims name this function, since the HTTP client reads the clock too.
+fn read_clock() -> MonotonicTime {
+  claim Clock.monotonic returned result
+
+  Clock.monotonic()
 }
 
 fn pause(attempts_made: Int, retry_after: Duration) -> Duration {
