@@ -20,6 +20,7 @@ import ./worker
 // so.
 claim never uses Suppliers.place except [worker.see_through]
 claim never uses Suppliers.cancel except [worker.see_through]
+claim never uses network except [Suppliers.place, Suppliers.status, Suppliers.cancel]
 claim never uses Progress.call_off except [worker.see_through]
 
 // Orders the parts for a file of repairs.

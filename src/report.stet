@@ -1,6 +1,6 @@
 // What the clerk is told.
 import csv
-import ./orders { State }
+import ./orders { Order, State }
 import ./repairs { Repair }
 
 table describe(state: State) -> Str {
@@ -36,15 +36,42 @@ table advice(is_called_off: Bool, state: State) -> Str {
   false | _          => "ask for its status before ordering it again"
 }
 
+spec fn has_row_for(repair: Repair, order: Order) -> Bool {
+  any csv.Writer.write_row(_, cells) returned _ {
+    cells.size == 8
+      and cells[0] == repair.name
+      and cells[1] == order.part
+      and cells[4] == order.reference
+  }
+}
+
+spec fn has_open_orders_listed(repair: Repair) -> Bool {
+  every order in repair.orders {
+    if order.state is :uncertain | :pending
+        or (order.state is :confirmed
+          and repair.orders.any(other => other.state is not :confirmed)) {
+      has_row_for(repair, order)
+    }
+  }
+}
+
 // A CSV file for the clerk, with a row for each order that's still uncertain or uncanceled.
 pub fn follow_up_list(repairs: [Repair]) -> Text {
+  claim every repair in repairs { has_open_orders_listed(repair) }
+
   var sheet = csv.Writer.for_people(',', [:words, :words, :general, :general, :words])
   sheet.write_row([
     "repair", "part", "quantity", "supplier", "reference", "state", "to do", "last problem",
   ])
-  for repair in repairs {
+  for done, repair in repairs {
+    invariant every earlier in repairs[..done] { has_open_orders_listed(earlier) }
+
     is_called_off = repair.is_called_off()
-    for order in repair.loose_ends() {
+    loose_ends = repair.loose_ends()
+    for written, order in loose_ends {
+      invariant every earlier in repairs[..done] { has_open_orders_listed(earlier) }
+      invariant every earlier in loose_ends[..written] { has_row_for(repair, earlier) }
+
       sheet.write_row([
         repair.name,
         order.part,

@@ -1,5 +1,3 @@
-import ./orders { Order }
-
 // The "to do" cell for a belt in this state, beside a pump in that one.
 fn advice_for(belt: State, pump: State) -> Text? {
   repair = Repair {

@@ -50,7 +50,35 @@ pub fn Suppliers.cancel(self, order: Order) -> Answer {
   @call(order, "/orders/{order.reference}/cancel", web.Request { method: "POST" })
 }
 
+spec fn is_report(response: web.Response, reference: Str, status: Status) -> Bool {
+  response.body.utf8() is some(body)
+    and json.try_decode<Report>(body) is some(report)
+    and report.reference == reference
+    and report.status == status
+    and if status is :no_such_order {
+      response.status == 404
+    } else {
+      200 <= response.status <= 299
+    }
+}
+
 fn Suppliers.call(self, order: Order, path: Url, request: web.Request) -> Answer {
+  // A call is taken not to have been carried out only if it was never sent, or its answer says so.
+  claim web.Client.send.calls.size == 1
+  claim if result is :busy(_) | :refused(_) {
+    any web.Client.send(_, _, _) returned sent {
+      sent is :not_sent(_) | :invalid(_)
+        or (sent is :response(response) and response.status is 400 | 401 | 403 | 404 | 422 | 429)
+    }
+  }
+
+  // A status is believed only from an answer that names this order.
+  claim if result is :reported(status) {
+    any web.Client.send(_, _, _) returned sent {
+      sent is :response(response) and is_report(response, order.reference, status)
+    }
+  }
+
   api = match order.supplier {
     :a => @a
     :b => @b
