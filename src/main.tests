@@ -450,6 +450,15 @@ test "damaged records are refused, and not taken for empty ones" {
   })
 }
 
+test "a log that has been emptied is refused" {
+  with_repairs(["R1,belt,1,a"], () => {
+    _ = run_command(command)
+    write_file(log_file, "")
+    run = run_command(command)
+    expect run.exit_code == 2 and run.stderr.contains("damaged")
+  })
+}
+
 test "an order whose record was cut off the log is asked about, and isn't sent again" {
   with_repairs(["R1,mute belt,1,a"], () => {
     run_until_killed(5s)
@@ -823,8 +832,10 @@ fn play(run: Run, parts: [Part]) {
 test "through any runs, each report is true and the last finishes" (rows: Rows, runs: Runs) {
   set_time_limit(120s)
   with_parts(rows, parts => {
+    since = checkpoint()
     for run in runs { play(run, parts) }
     expect_run_to_finish(parts)
+    expect not since.was_logged("damaged")
   })
 }
 
@@ -837,7 +848,11 @@ test "whatever fails, for any file, the report is true and the next run finishes
     // A signal can end it before main has begun, and then it does nothing at all.
     was_stopped_at_work = run.exit_code == 143 and not since.outgoing_calls("").is_empty()
     if run.exit_code is 0 | 1 | 3 or was_stopped_at_work { expect_true_outcome(parts, run.stdout) }
+
     expect_run_to_finish(parts)
+
+    // Only a write that fails halfway garbles the tally.
+    expect not since.was_logged("damaged") or since.was_logged("the records can't be written")
   })
 }
 

@@ -1,11 +1,12 @@
 #!/usr/bin/env python3
-# Runs the built program, $PROGRAM, against two suppliers on real sockets: a stop, a kill and a large
-# file. To try another size, pass the number of repairs.
+# Runs the built program, $PROGRAM, against two suppliers on real sockets: a stop, a kill, a cut log
+# and a large file. To try another size, pass the number of repairs.
 import collections
 import csv
 import http.server
 import json
 import os
+import pathlib
 import signal
 import subprocess
 import sys
@@ -111,6 +112,21 @@ statuses.update({reference: "confirmed" for reference in stuck})
 assert finish(start(rows), 0).count(": ready") == 2
 assert follow_ups() == []
 
+# Nor does the loss of the log's end, after a kill. The log is whichever of its files names the part.
+process = start(["R3,stuck fan,1,a"])
+wait_for(lambda: bought["stuck fan"])
+process.kill()
+finish(process, -signal.SIGKILL)
+for path in pathlib.Path("records").glob("orders.[01]"):
+    log = path.read_bytes()
+    if b"stuck fan" in log:
+        end_of_listing = log.index(b"\n\n", log.index(b"stuck fan"))
+        path.write_bytes(log[: end_of_listing + 10])
+
+statuses.update({reference: "confirmed" for reference in stuck})
+assert finish(start(["R3,stuck fan,1,a"]), 0).count(": ready") == 1
+assert bought["stuck fan"] == 1
+
 # A large file, in which every tenth repair has a part that's unavailable.
 count = int(sys.argv[1]) if len(sys.argv) > 1 else 500
 rows = []
@@ -120,7 +136,7 @@ for i in range(count):
 ready = count - len(range(0, count, 10))
 for _ in range(2):
     assert finish(start(rows), 1).count(": ready") == ready
-    assert list(statuses.values()).count("confirmed") == 2 + 3 * ready
+    assert list(statuses.values()).count("confirmed") == 3 + 3 * ready
     assert follow_ups() == []
 
 assert set(bought.values()) == {1}
