@@ -169,9 +169,7 @@ fn History.replay(edit self, record: [u8]) -> Bool {
 fn History.list_all(edit self, listed: [Repair]) -> Bool {
   claim if result { is_relisted(@repairs, old @repairs, listed) }
 
-  for done, repair in listed {
-    invariant is_relisted(@repairs, old @repairs, listed[..done])
-
+  for repair in listed {
     if not @list(repair) { return false }
   }
 

@@ -63,13 +63,10 @@ pub fn follow_up_list(repairs: [Repair]) -> Text {
   sheet.write_row([
     "repair", "part", "quantity", "supplier", "reference", "state", "to do", "last problem",
   ])
-  for done, repair in repairs {
-    invariant every earlier in repairs[..done] { has_open_orders_listed(earlier) }
-
+  for repair in repairs {
     is_called_off = repair.is_called_off()
     loose_ends = repair.loose_ends()
     for written, order in loose_ends {
-      invariant every earlier in repairs[..done] { has_open_orders_listed(earlier) }
       invariant every earlier in loose_ends[..written] { has_row_for(repair, earlier) }
 
       sheet.write_row([

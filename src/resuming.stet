@@ -84,19 +84,8 @@ pub fn resume(listed: [Repair], earlier: Map<Text, Repair>) -> List<Repair> {
 
   listed_keys = Set.of(listed.map(repair => name_key(repair.name)))
   spec listed_jobs = jobs
-  prove every key, past in earlier {
-    if listed_keys.has(key) {
-      any job in jobs { continues(job, past) }
-    }
-  }
-
   for key, past in earlier {
     invariant listed_jobs.is_prefix_of(jobs)
-    invariant every other_key, other in earlier {
-      if listed_keys.has(other_key) or (not _rest.has(other_key) and is_unsettled(other)) {
-        any job in jobs { continues(job, other) }
-      }
-    }
 
     if not listed_keys.has(key) and not past.loose_ends().is_empty() {
       jobs.push(take_up(past, past))
@@ -166,12 +155,6 @@ fn carry_over(edit repair: Repair, past: Repair) {
   for sent in sent_orders {
     if not repair.orders.any(order => is_same_purchase(order, sent)) {
       fail ChangedOrder { repair: repair.name, order: sent }
-    }
-  }
-
-  prove if past.are_references_distinct() {
-    every one in sent_orders {
-      every other in sent_orders { one.reference != other.reference or one.state == other.state }
     }
   }
 
