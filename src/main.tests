@@ -617,6 +617,17 @@ test "if the list can't be saved, the report is still printed" {
   })
 }
 
+test "so it is at a stop, which says that the list wasn't saved" {
+  with_repairs(["R1,stuck belt,1,a"], () => {
+    process = start_command(command)
+    wait(5s)
+    set_disk_fault(:full)
+    process.signal(:term)
+    expect process.wait_for_exit(1s) == 143 and process.stderr().contains("list wasn't saved")
+    expect process.stdout() == "R1: incomplete\n  1 x stuck belt from a: awaiting confirmation\n"
+  })
+}
+
 // ## Stopping
 
 test "a stop places nothing new and lists what's open, and the next run finishes the work" {
@@ -775,6 +786,17 @@ fn expect_true_outcome(parts: [Part], report: Str) {
   for repair in held_repairs(parts) { shop_model.expect_true(repair, report, listed_parts()) }
 }
 
+// If the disk has no room for the list, the report is all that shows which orders are open.
+fn expect_report_to_stand_in(parts: [Part], report: Str) {
+  open_states: [Str] = ["uncertain", "awaiting confirmation", "confirmed"]
+  shown_open = parts
+    .filter(part => open_states.any(state => {
+      report.contains("{part.name} from {part.row.supplier.name}: {state}")
+    }))
+    .map(part => part.name)
+  for repair in held_repairs(parts) { shop_model.expect_true(repair, report, shown_open) }
+}
+
 fn expect_run_to_finish(parts: [Part]) {
   list_repairs(parts.map(part => part.line()))
   for supplier in ["a", "b"] { set_peer(supplier, :ok, optional: true) }
@@ -847,7 +869,13 @@ test "whatever fails, for any file, the report is true and the next run finishes
 
     // A signal can end it before main has begun, and then it does nothing at all.
     was_stopped_at_work = run.exit_code == 143 and not since.outgoing_calls("").is_empty()
-    if run.exit_code is 0 | 1 | 3 or was_stopped_at_work { expect_true_outcome(parts, run.stdout) }
+    if run.stderr.contains("the follow-up list wasn't saved") and run.exit_code is 4 | 143 {
+      if not run.stderr.contains("the report was lost") {
+        expect_report_to_stand_in(parts, run.stdout)
+      }
+    } else if run.exit_code is 0 | 1 | 3 or was_stopped_at_work {
+      expect_true_outcome(parts, run.stdout)
+    }
 
     expect_run_to_finish(parts)
 
