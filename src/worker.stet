@@ -106,6 +106,11 @@ fn see_through(services: Suppliers, edit order: Order, may_order: Bool) {
     state is not :not_ordered or is_free_to_send((old order).state)
   }
 
+  // Each time that it's sent, the records' latest word on it is that it's uncertain.
+  claim before Suppliers.place(_, _) {
+    last Records.save_state(_, state) returned _ and state is :uncertain
+  }
+
   claim if not may_order { Suppliers.place never called }
 
   // An order is canceled only once its own repair has been called off.
