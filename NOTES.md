@@ -12,7 +12,8 @@
   The clerk has no way to dismiss it.
 
 ## Rules that must always hold
-1. Nothing is bought twice, even if the worker is killed, run again or run twice at once.
+1. Nothing is bought twice, even if the worker is killed, run again or run twice at once, or the log
+   loses its end.
 2. An order that may have gone through is sent again only after its supplier has confirmed that it
    has no such order.
 3. If a part is unavailable, every other order for that repair is canceled, however late its
@@ -37,7 +38,8 @@
 - An earlier repair that has orders to follow up is checked, canceled and reported by every run. It
   gets new orders only if it's in the file.
 - An order that the supplier has acknowledged is never sent again, even if it later denies having it.
-- A refusal, such as a 401, isn't retried in that run. Retry-After is obeyed, up to five minutes.
+- A refusal, such as a 401, isn't retried in that run. Retry-After is obeyed, up to five minutes,
+  except that it doesn't hold back an order's first cancellation, or the calls about other orders.
 - It works on 256 repairs at a time, with at most 16 calls open to each supplier.
 - A stop abandons the calls that are open, and makes no more, not even to cancel.
 - If the records have lost the states of some orders, a run takes every order that they don't show as

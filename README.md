@@ -43,7 +43,7 @@ used again, such as its ticket number.
 | 3 | There are orders to follow up. |
 | 4 | The records, the list or the report couldn't be written. |
 
-After a stop, it ends by the signal that it received.
+After a stop, it ends by the signal that it received, even if the list couldn't be written.
 
 A call times out after 10 s. In one run, an order is sent up to 5 times, asked about up to 15 times
 after each, and canceled up to 15 times. The pauses double from 1 s to 30 s.
@@ -57,7 +57,7 @@ a power cut doesn't damage them. If something else does:
 | The log's end is cut off or garbled, or the log is an older copy, but it still names every repair | It says so, and asks for each order's status before sending it. |
 | The tally is empty or garbled | The same. |
 | The log has lost whole repairs, or has been removed | It refuses to start. List every recent repair in the file and empty orders.tally, and it asks about each order. |
-| The log is garbled before its end, or one of its files is empty | It refuses to start. Restore a backup or remove both files, and then do as in the row above. |
+| The log is garbled before its end, or has been emptied | It refuses to start. Restore a backup or remove both files, and then do as in the row above. |
 
 **It can't notice** a loss if the tally was lost or set back too. That happens if the whole folder is
 emptied or restored from a backup, and it can happen if the log's end is damaged during a power cut,
@@ -66,23 +66,52 @@ restoring a backup, empty orders.tally. And if the tally is garbled, a lost repa
 file is forgotten.
 
 ## What's proved
+The proofs cover one run at a time, and take a supplier at its word.
+
+**Not buying twice**
 - An order that may have gone through is sent again only after a status call has answered "no such
-  order". That answer frees only an order that's uncertain, and only after a wait of 30 s. Measuring
-  the wait, and reading the suppliers' answers, are only tested.
-- An order is sent only after it has been saved in the records as uncertain. Joining a repair with
-  its earlier record never turns an order that was sent into a new one. Writing the records, reading
-  them back and finding a repair in them are only tested.
-- An order is canceled only after its repair has been called off. That only the repair's own
-  unavailable or canceled part calls it off is only tested.
+  order". That answer counts only if it was asked for 30 s or more after the send had ended, or after
+  this run took up an earlier run's order. The records don't free an order any sooner either.
+- A call is taken not to have been carried out only if it was never sent, or got a 400, 401, 403, 404,
+  422 or 429. A status is believed only from an answer that names the order. That each call goes to
+  the right supplier and path, and that the HTTP client doesn't repeat it, are only tested.
+- An order is sent only after it has been added to the log as uncertain.
+- An entry that's read from the log is the one that was saved, and changes just the repairs or the
+  order that it names. A log in which one reference names two orders is refused, which is checked as
+  it's read. That every entry reaches the disk and is read again, in order, is left to Stet's
+  server/wal, and is only tested here. So is noticing damage.
+- The worker gets a repair only after it has been looked up in the records by its name. Every order
+  that they show as sent keeps its supplier, quantity and state, except that a confirmation may be
+  asked for again. If they may have lost their end, all that's proved is that no order is taken to be
+  unsent. Reading the file, and that a retyped name gives the same reference, are only tested.
+
+**Canceling**
+- An order is canceled only after its repair has been called off. A repair is called off only if it
+  started the run with an unavailable or canceled order, or a supplier reports that of one of its own.
+- Such a report does call it off. Each order waits for its repair's others, and isn't placed after
+  that. If the repair is called off by then, it's canceled until the supplier says that nothing is
+  owed, refuses, or has been tried 15 times, or the worker is stopped. That the wait ends neither too
+  early nor too late, and that only a stop keeps a call from getting its turn, are only tested.
+
+**Stopping**
+- An order is sent only if the worker has looked for a stop since saving it, and found none. That a
+  signal is seen as a stop, and that the list is then written, are only tested.
+
+**Reporting**
 - A repair counts as ready exactly when all its orders are confirmed, and as canceled only if none
   is confirmed, pending or uncertain.
 - The orders chosen for follow-up are exactly those that are uncertain, pending, or confirmed for a
-  repair that isn't ready. Writing the list and the report is only tested.
+  repair that isn't ready. Each gets a row with its repair, part and reference.
+- An earlier repair that has such an order is taken up by every run that starts, whether or not it's
+  in the file. After damage to the records, that's only tested. So are the rows' other cells, saving
+  the list, the report and the exit code.
 
 ## What's only tested
-The rest, including that the other orders do get canceled, the pauses, and stopping. The tests run
-the whole program against fake suppliers that would sell a part twice, with lost and late calls,
-kills, power cuts, a failing disk and two runs at once. test/run.py runs the built program over real
-sockets. By hand, 100,000 repairs of three parts took 76 s and 190 MB against local suppliers.
+The rest, including the pauses and Retry-After. The tests run the whole program against fake suppliers
+that would sell a part twice, with lost and late calls, stops, kills, power cuts, a failing disk and
+two runs at once. Some run generated files of up to six rows, through up to four runs, and judge them
+by src/shop_model.tests. One cuts or changes a small log at each of its bytes. test/run.py runs the
+built program over real sockets. By hand, 100,000 repairs of three parts took 112 s and 200 MB against
+local suppliers.
 
 All of this relies on the suppliers keeping their contract, above all its 30 s limit on late orders.
