@@ -511,6 +511,21 @@ test "a log that has lost a whole repair is refused, until the clerk empties the
   })
 }
 
+test "a clerk who deletes the tally, in place of emptying it, buys nothing twice" {
+  with_repairs(["R1,belt,1,a"], () => {
+    _ = run_command(command)
+    earlier_log = read_log()
+    list_repairs(["R2,fan,1,a"])
+    _ = run_command(command)
+    write_file(log_file, earlier_log)
+    expect run_command(command).stderr.contains("empty orders.tally")
+
+    remove_file(tally_file)
+    since = checkpoint()
+    expect run_command(command).exit_code == 0 and since.outgoing_calls("POST").is_empty()
+  })
+}
+
 test "wherever the log is cut or a byte of it is changed, nothing is bought twice" {
   set_time_limit(120s)
   run_as_written()  // It does its own damage.
