@@ -542,6 +542,39 @@ test "wherever the log is cut or a byte of it is changed, nothing is bought twic
   })
 }
 
+type Harm = whole | halved | garbled | emptied | removed
+
+fn do_harm(harm: Harm, file: Str, contents: [u8]) {
+  match harm {
+    :whole => {}
+    :halved => write_file(file, contents[..contents.size / 2])
+    :garbled => write_file(file, concat([contents[..contents.size - 8], "????????"]))
+    :emptied => write_file(file, "")
+    :removed => remove_file(file)
+  }
+}
+
+test "whatever befalls the log and the tally, nothing is bought twice while either is left" {
+  set_time_limit(120s)
+  run_as_written()  // It does its own damage.
+  with_repairs(["R1,belt,1,a", "R2,mute fan,1,b"], () => {
+    run_until_killed(5s)
+    (to_log, to_tally) = (each(Harm.all), each(Harm.all))
+    since = checkpoint()
+    do_harm(to_log, log_file, read_log())
+    if to_log is :removed { remove_file("records/orders.1") }
+
+    // A run that's refused leaves a log, even if there was none.
+    if each(true, false) or (to_log is :removed and to_tally is :removed) {
+      expect run_command(command).exit_code is 0 | 2
+    }
+
+    do_harm(to_tally, tally_file, read_file_bytes(tally_file) else panic("a run makes the tally"))
+    expect run_command(command).exit_code is 0 | 2
+    expect since.outgoing_calls("POST").is_empty()
+  })
+}
+
 test "a kill or a power cut isn't taken for damage" {
   with_repairs(["R1,mute belt,1,a", "R1,pump,1,b"], () => {
     set_peer("b", :down)
