@@ -55,15 +55,15 @@ a power cut doesn't damage them. If something else does:
 | Damage | What the next run does |
 |-|-|
 | The log's end is cut off or garbled, or the log is an older copy, but it still names every repair | It says so, and asks for each order's status before sending it. |
-| The tally is empty or garbled | The same. |
+| The tally is empty, garbled or missing | The same. |
 | The log has lost whole repairs, or has been removed | It refuses to start. List every recent repair in the file and empty orders.tally, and it asks about each order. |
 | The log is garbled before its end, or has been emptied | It refuses to start. Restore a backup or remove both files, and then do as in the row above. |
 
-**It can't notice** a loss if the tally was lost or set back too. That happens if the whole folder is
-emptied or restored from a backup, and it can happen if the log's end is damaged during a power cut,
-since the tally isn't synced. It would then send an order again, with the same reference. So after
-restoring a backup, empty orders.tally. And if the tally is garbled, a lost repair that isn't in the
-file is forgotten.
+**It can't notice** a loss if the log and the tally are both removed, or both set back. That happens if
+the whole folder is emptied or restored from a backup, and it can happen if the log's end is damaged
+during a power cut, since the tally isn't synced. It would then send an order again, with the same
+reference. So in those cases, make orders.tally an empty file. And if the tally is empty, garbled or
+missing, a lost repair that isn't in the file is forgotten.
 
 ## What's proved
 The proofs cover one run at a time, and take a supplier at its word.

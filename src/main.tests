@@ -586,13 +586,16 @@ test "a kill or a power cut isn't taken for damage" {
   })
 }
 
-test "records from a version that kept no tally are taken as they are" {
+test "records from a version that kept no tally still load, and are doubted once" {
   with_repairs(["R1,belt,1,a"], () => {
     _ = run_command(command)
     remove_file(tally_file)
     list_repairs(["R1,belt,1,a", "R2,fan,1,a"])
     since = checkpoint()
-    expect run_command(command).exit_code == 0 and since.outgoing_calls("").size == 1
+    run = run_command(command)
+    expect run.exit_code == 0 and run.stderr.contains("asked about before it's sent")
+    expect since.outgoing_calls("POST").size == 1 and since.outgoing_calls("GET").size == 5
+    expect run_command(command) == CommandResult { stdout: run.stdout }
   })
 }
 

@@ -33,9 +33,12 @@ pub fn open(folder: Path) -> Journal {
     fail error.other("the records folder doesn't exist. If this is the first run, make it")
   }
 
+  tally_path: Path = "{folder}/orders.tally"
+  as_cleanup(() => make_tally_if_missing(tally_path, folder))
+
   var history = History {}
   log = wal.open_blocking(folder, "orders", record => history.replay(record))
-  tally_file = as_cleanup(() => open_tally("{folder}/orders.tally", history.tally))
+  tally_file = as_cleanup(() => io.open_to_write(tally_path, create: false))
   loss = history.tally.loss_since(as_cleanup(() => tally_file.read_all()))
   if loss is :repairs {
     fail error.other(
@@ -52,9 +55,14 @@ pub fn open(folder: Path) -> Journal {
   }
 }
 
-fn open_tally(path: Path, current: Tally) -> io.File {
-  if not io.exists(path) { io.save(path, current.encode()) }
-  io.open_to_write(path, create: false)
+// New records get their tally before their log. So a log that's found without one may have lost
+// anything, and gets an empty file, which doesn't vouch for it.
+fn make_tally_if_missing(path: Path, folder: Path) {
+  if io.exists(path) { return }
+
+  has_log = io.exists("{folder}/orders.0") or io.exists("{folder}/orders.1")
+  contents: List<u8> = if has_log { [] } else { Tally {}.encode() }
+  io.save_new(path, contents) catch io.Error { reason: :exists, .. } {}  // Another run made it.
 }
 
 // Saves those of the repairs that are new or have changed.
