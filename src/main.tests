@@ -375,6 +375,21 @@ test "a part that was ordered can't be changed or removed" {
   })
 }
 
+test "a repair isn't bought again because its name was retyped in capitals" {
+  with_repairs(["Müller-7,belt,1,a"], () => {
+    first = run_command(command)
+    list_repairs(["MÜLLER-7,belt,1,a"])
+    expect run_command(command) == CommandResult { ..first, stderr: "" }
+  })
+}
+
+test "a no-break space after a name doesn't split the repair in two" {
+  with_repairs(["R1,belt,1,a", "R1\u{a0},late gone pump,1,b"], () => {
+    expect run_command(command).stdout.starts_with("R1: canceled\n")
+    expect at_suppliers() == ["belt canceled", "late gone pump unavailable"]
+  })
+}
+
 test "a repair isn't ready if the clerk canceled one of its orders between runs" {
   with_repairs(["R1,belt,1,a", "R1,pump,1,b"], () => {
     set_peer("b", :down)
