@@ -7,7 +7,7 @@ import server/scenarios {
   set_disk_fault, power_loss, remove_file,
 }
 import ./fake_suppliers { FakeSuppliers }
-import ./shop_model { Part, RepairName, Rows }
+import ./shop_model { Part, RepairName, Rows, Typing }
 
 with scenarios, Peers = FakeSuppliers {}
 
@@ -965,5 +965,25 @@ test "however much is cut off the log, the work is finished" (rows: Rows, kill_m
     }
 
     expect_run_to_finish(parts)
+  })
+}
+
+// How a file types the repair's name and the part's name in each of its three rows.
+type Typings = [(Typing, Typing); 3]
+
+test "however its names are typed from run to run, each part is bought once" (files: [Typings; 3]) {
+  set_time_limit(120s)
+  with_repairs([], () => {
+    for run_count, typings in files {
+      // Each run adds a row. The last one is another repair's.
+      list_repairs(List.filled_by(run_count + 1, i => {
+        repair = typings[i].0.of_name(if i < 2 { "R1" } else { "R2" })
+        "{repair},{typings[i].1.of_name("part {i}")},1,a"
+      }))
+
+      run = run_command(command)
+      expect run.exit_code == 0 and Peers.orders.size == run_count + 1
+      expect run.stdout.count(": ready") == if run_count < 2 { 1 } else { 2 }
+    }
   })
 }

@@ -29,6 +29,17 @@ pub fn parts_of(rows: [Row]) -> List<Part> {
 pub fn Part.line(self) -> Text { "{@row.repair.name},{@name},1,{@row.supplier.name}" }
 pub fn Part.is_owed(self) -> Bool { @status == "pending" or @status == "confirmed" }
 
+// Ways to type a name that a clerk would read as the same.
+pub table Typing | letters: Str         | padding: Str {
+  lower          | "öl é"               | ""
+  capitalized    | "Öl É"               | " "
+  upper          | "ÖL É"               | "\u{a0}"
+  accents_apart  | "o\u{308}l e\u{301}" | ""
+  wide_spaces    | "öl é"               | "\u{3000}"
+}
+
+pub fn Typing.of_name(self, stem: Str) -> Text { "{@padding}{stem} {@letters}{@padding}" }
+
 // The parts of each repair that has any.
 pub fn by_repair(parts: [Part]) -> List<List<Part>> {
   RepairName.all
