@@ -13,6 +13,7 @@ import ./repairs { Repair }
 import ./repairs_file
 import ./report
 import ./resuming
+import ./spelling
 import ./suppliers { Suppliers }
 import ./worker
 
@@ -52,14 +53,17 @@ fn run(options: Options) -> Exit {
   // The worker gets the file's repairs only once they've been joined with the records, and saved.
   claim before worker.work(_, jobs, _) {
     any records.open(_) returned journal {
-      if journal.may_lack_sends {
-        any resuming.resume_after_loss(_, earlier) returned resumed {
-          identical(earlier, journal.earlier) and resumed == jobs
-        }
-      } else {
-        any resuming.resume(_, earlier) returned resumed {
-          identical(earlier, journal.earlier) and resumed == jobs
-        }
+      any spelling.as_recorded(_, recorded) returned listed {
+        identical(recorded, journal.earlier)
+          and if journal.may_lack_sends {
+            any resuming.resume_after_loss(given, earlier) returned resumed {
+              given == listed and identical(earlier, journal.earlier) and resumed == jobs
+            }
+          } else {
+            any resuming.resume(given, earlier) returned resumed {
+              given == listed and identical(earlier, journal.earlier) and resumed == jobs
+            }
+          }
       }
     }
   }
@@ -69,8 +73,9 @@ fn run(options: Options) -> Exit {
   }
 
   services = Suppliers.from_env()
-  listed = repairs_file.parse(io.read_text(options.repairs.path()))
+  typed = repairs_file.parse(io.read_text(options.repairs.path()))
   var journal = records.open(options.records.path())
+  listed = spelling.as_recorded(typed, journal.earlier)
   var jobs = if journal.may_lack_sends {
     Log.line("order-parts: the records are damaged, so each order is asked about before it's sent")
     resuming.resume_after_loss(listed, journal.earlier)

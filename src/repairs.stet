@@ -3,7 +3,8 @@ import ./orders { Order }
 
 pub data Repair { name: Text, orders: List<Order> }
 
-// Names that differ only in their capitals are the same, or retyping one would buy its parts again.
+// The records file a repair under this key, and references are made from it, so it can never
+// change. To compare names that the clerk has typed, use unicode.name_key.
 pub fn name_key(name: Str) -> Text { name.lower_ascii() }
 
 pub spec fn Repair.are_references_distinct(self) -> Bool {

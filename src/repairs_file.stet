@@ -4,11 +4,12 @@ import csv
 import json
 import sha256
 import system
+import unicode
 import ./orders { Order, Quantity, Supplier }
 import ./repairs { Repair, name_key }
 
 type Name = Text
-  where not it.is_empty(), "can't be blank",
+  where not unicode.trim(it).is_empty(), "can't be blank",
     not it.char_list().any(c => c.is_unsafe_to_print()), "can't have control characters"
 
 data Row { repair: Name, part: Name, quantity: Quantity, supplier: Text }
@@ -30,7 +31,7 @@ pub fn parse(text: Str) -> List<Repair> {
     }
   }
 
-  var found = Map<Text, Repair>(), references = Set<Text>()
+  var found = Map<Text, Repair>(), seen = Set<(Text, Text)>()
   while reader.next() {
     // Spreadsheets save an empty row as a line of commas.
     if reader.row.all(cell => cell.is_blank()) { continue }
@@ -42,12 +43,13 @@ pub fn parse(text: Str) -> List<Repair> {
     supplier = Supplier.from_name(row.supplier.lower_ascii())
       else fail BadRow { line: reader.line, problem: "the supplier must be a or b" }
 
-    reference = reference_for(row.repair, row.part)
-    if not references.add(reference) {
+    repair_key = unicode.name_key(row.repair)
+    if not seen.add((repair_key, unicode.name_key(row.part))) {
       fail BadRow { line: reader.line, problem: "{row.repair} already lists {row.part}" }
     }
 
-    edit repair = found.get_or_insert(name_key(row.repair), Repair { name: row.repair, orders: [] })
+    reference = reference_for(row.repair, row.part)
+    edit repair = found.get_or_insert(repair_key, Repair { name: row.repair, orders: [] })
     repair.orders.push(Order { reference, part: row.part, quantity: row.quantity, supplier })
   }
 
