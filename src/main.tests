@@ -662,6 +662,16 @@ test "an uncertain order stays listed after its repair has left the file, until 
   })
 }
 
+test "the list isn't taken for a file of repairs, though it has the same four columns" {
+  with_repairs(["007,belt,1,a", "007,pump,1,b"], () => {
+    set_peer("b", :down)
+    _ = run_command(command)
+    run = run_command("records/follow-up.csv records")
+    expect run.exit_code == 2 and run.stderr.contains("this is a follow-up list")
+    expect follow_ups() == ["belt confirmed"]
+  })
+}
+
 test "a run that's killed leaves no list that's out of date" {
   with_repairs([], () => {
     expect run_command(command).exit_code == 0 and follow_ups().is_empty()
