@@ -1,3 +1,5 @@
+import ./repairs_file
+
 // The "to do" cell for a belt in this state, beside a pump in that one.
 fn advice_for(belt: State, pump: State) -> Text? {
   repair = Repair {
@@ -33,4 +35,8 @@ test "a confirmed order is listed only while its repair lacks a part" {
 
 test "an order for which nothing can be owed isn't listed" {
   expect advice_for(each(:not_ordered, :unavailable, :canceled), each(State.all)) is none
+}
+
+test "no list can be read as a file of repairs" (repairs: List<Repair>) {
+  expect repairs_file.parse(follow_up_list(repairs)) fails repairs_file.BadRow { line: 1, .. }
 }
