@@ -29,7 +29,8 @@
 - Names of repairs and parts ignore capitals, any kind of space at their ends, and whether an accent
   is typed apart from its letter. Any other difference makes a new name. A repair is reported under
   the spelling that it first had. If old records have one name in two spellings, it can't be listed.
-- Other columns and empty rows are skipped.
+- Other columns and empty rows are skipped. But a file with all of the follow-up list's columns is
+  refused.
 - A repair lists each part once, even across suppliers. To get more, raise the quantity.
 - Between runs, a part can be added to a repair, and one that's not ordered can be changed or
   removed. Changing or removing any other row of a listed repair is refused.

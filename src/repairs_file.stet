@@ -7,6 +7,7 @@ import system
 import unicode
 import ./orders { Order, Quantity, Supplier }
 import ./repairs { Repair, name_key }
+import ./report
 
 type Name = Text
   where not unicode.trim(it).is_empty(), "can't be blank",
@@ -29,6 +30,11 @@ pub fn parse(text: Str) -> List<Repair> {
     if not reader.names.has(column) {
       fail BadRow { line: 1, problem: "no column is named {column}" }
     }
+  }
+
+  // That list lacks the parts that weren't ordered, and marks some names for spreadsheets.
+  if report.follow_up_columns.all(column => reader.names.has(column)) {
+    fail BadRow { line: 1, problem: "this is a follow-up list, and not a file of repairs" }
   }
 
   var found = Map<Text, Repair>(), seen = Set<(Text, Text)>()

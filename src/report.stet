@@ -55,14 +55,16 @@ spec fn has_open_orders_listed(repair: Repair) -> Bool {
   }
 }
 
+pub const follow_up_columns: List<Text> = [
+  "repair", "part", "quantity", "supplier", "reference", "state", "to do", "last problem",
+]
+
 // A CSV file for the clerk, with a row for each order that's still uncertain or uncanceled.
 pub fn follow_up_list(repairs: [Repair]) -> Text {
   claim every repair in repairs { has_open_orders_listed(repair) }
 
   var sheet = csv.Writer.for_people(',', [:words, :words, :general, :general, :words])
-  sheet.write_row([
-    "repair", "part", "quantity", "supplier", "reference", "state", "to do", "last problem",
-  ])
+  sheet.write_row(follow_up_columns)
   for repair in repairs {
     is_called_off = repair.is_called_off()
     loose_ends = repair.loose_ends()
