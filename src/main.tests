@@ -775,6 +775,18 @@ test "a stop that comes while it's starting still lists what a killed run left o
   })
 }
 
+test "so it does if the disk is so slow that starting takes a long time" {
+  with_repairs(["R1,mute belt,1,a"], () => {
+    run_until_killed(5s)
+    list_repairs(["R2,fan,1,a"])
+    set_disk_fault(:slow(2s))
+    process = start_command(command)
+    wait(100ms)
+    process.signal(:term)
+    expect process.wait_for_exit(1m) == 143 and follow_ups() == ["mute belt uncertain"]
+  })
+}
+
 // ## Whatever fails
 // The fake itself fails a test if a part is bought twice.
 

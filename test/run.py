@@ -70,7 +70,11 @@ for offset, name in enumerate("AB"):
 def start(rows):
     with open("repairs.csv", "w") as file:
         file.write("repair,part,quantity,supplier\n" + "\n".join(rows))
-    command = [os.environ["PROGRAM"], "repairs.csv", "records"]
+    return start_on("repairs.csv")
+
+
+def start_on(path):
+    command = [os.environ["PROGRAM"], path, "records"]
     return subprocess.Popen(command, env=environment, stdout=subprocess.PIPE, text=True)
 
 
@@ -107,6 +111,14 @@ process = start(rows)
 wait_for(lambda: bought["stuck pump"])
 process.kill()
 finish(process, -signal.SIGKILL)
+
+# A stop that comes while it's waiting for its file still lists what the killed run left open.
+os.mkfifo("pipe")
+process = start_on("pipe")
+with open("pipe", "w"):
+    process.send_signal(signal.SIGTERM)
+    finish(process, -signal.SIGTERM)
+assert follow_ups() == ["stuck belt", "stuck pump"]
 
 statuses.update({reference: "confirmed" for reference in stuck})
 assert finish(start(rows), 0).count(": ready") == 2
