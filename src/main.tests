@@ -843,6 +843,20 @@ test "whenever it's stopped, with unreliable suppliers, no order is forgotten" (
   })
 }
 
+test "whenever it's stopped, on a disk of any speed, it writes the list" {
+  set_time_limit(120s)
+  with_repairs(["R1,stuck belt,1,a"], () => {
+    run_until_killed(5s)
+    list_repairs(["R2,fan,1,a"])
+    set_disk_fault(:slow(each(10ms, 500ms, 2s)))
+    process = start_command(command)
+    wait(100ms + 500ms * each(0..30))
+    process.signal(:term)
+    expect process.wait_for_exit(1m) == 143
+    expect follow_ups().has("stuck belt awaiting confirmation")
+  })
+}
+
 test "two clerks can run it at once" {
   set_time_limit(120s)
   with_repairs(mixed_rows, () => {
