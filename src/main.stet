@@ -73,8 +73,9 @@ fn run(options: Options) -> Exit {
   }
 
   services = Suppliers.from_env()
-  typed = repairs_file.parse(io.read_text(options.repairs.path()))
-  var journal = records.open(options.records.path())
+  typed = read_repairs(options.repairs.path())
+  folder = options.records.path()
+  var journal = despite_stop(() => records.open(folder))
   listed = spelling.as_recorded(typed, journal.earlier)
   var jobs = if journal.may_lack_sends {
     Log.line("order-parts: the records are damaged, so each order is asked about before it's sent")
@@ -83,11 +84,11 @@ fn run(options: Options) -> Exit {
     resuming.resume(listed, journal.earlier)
   }
 
-  journal.save_repairs(jobs)
+  despite_stop(() => journal.save_repairs(jobs))
 
   // If this run is killed, an old list mustn't pass for its own.
-  follow_up_file: Path = "{options.records.path()}/follow-up.csv"
-  as_cleanup(() => io.remove(follow_up_file))
+  follow_up_file: Path = "{folder}/follow-up.csv"
+  despite_stop(() => io.remove(follow_up_file))
 
   // The report says what went wrong with each order, so the client needn't log every call.
   with Http = client.new_pool(quiet: true), Records = take journal {
@@ -96,10 +97,19 @@ fn run(options: Options) -> Exit {
       failure = complain(:cannot_write, "stopped, since the records can't be written: {e}")
     }
 
-    exit = tasks.uncanceled(forever, () => tell_clerk(jobs, listed.size, follow_up_file))
+    exit = despite_stop(() => tell_clerk(jobs, listed.size, follow_up_file))
     failure else exit
   }
 }
+
+// A stop leaves no repairs to order, but the records may still have some to list.
+fn read_repairs(path: Path) -> List<Repair> {
+  text = io.read_text(path) catch io.Error { reason: :canceled, .. } { return [] }
+  repairs_file.parse(text)
+}
+
+// Every step on the way to the list has to finish after a stop. time_to_stop limits them all.
+fn despite_stop<R, E>(step: fn() -> R fails E) -> R { tasks.uncanceled(forever, step) }
 
 // Writes both the list and the report, even if one of them fails.
 fn tell_clerk(jobs: [Repair], listed_count: Size, follow_up_file: Path) -> Exit {

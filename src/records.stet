@@ -34,12 +34,12 @@ pub fn open(folder: Path) -> Journal {
   }
 
   tally_path: Path = "{folder}/orders.tally"
-  as_cleanup(() => make_tally_if_missing(tally_path, folder))
+  make_tally_if_missing(tally_path, folder)
 
   var history = History {}
   log = wal.open_blocking(folder, "orders", record => history.replay(record))
-  tally_file = as_cleanup(() => io.open_to_write(tally_path, create: false))
-  loss = history.tally.loss_since(as_cleanup(() => tally_file.read_all()))
+  tally_file = io.open_to_write(tally_path, create: false)
+  loss = history.tally.loss_since(tally_file.read_all())
   if loss is :repairs {
     fail error.other(
       "the records are damaged, and have lost some repairs. To ask the suppliers about those, list every recent repair in the file, empty orders.tally in the records folder, and run this again"
