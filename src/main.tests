@@ -760,6 +760,20 @@ test "a stop that comes while an order is being recorded keeps it from being sen
   })
 }
 
+test "so does one that comes while many orders are being recorded" {
+  with_repairs(List.filled_by(12, i => "R{i},part {i},1,a"), () => {
+    set_peer("a", :status(429))
+    process = start_command(command)
+    wait(500ms)
+    set_peer("a", :ok)
+    set_disk_fault(:slow(2s))
+    wait(1s)
+    process.signal(:term)
+    expect process.wait_for_exit(2m) == 143
+    expect Peers.orders.is_empty() and follow_ups().is_empty()
+  })
+}
+
 test "a stop that comes while it's starting still lists what a killed run left open" {
   with_repairs(["R1,mute belt,1,a"], () => {
     run_until_killed(5s)
