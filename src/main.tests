@@ -871,6 +871,22 @@ test "whenever it's stopped, on a disk of any speed, it writes the list" {
   })
 }
 
+test "whenever it's stopped, on a disk of any speed, it places nothing new" {
+  set_time_limit(120s)
+  with_repairs(List.filled_by(40, i => "R{i},part {i},1,{if i < 20 { "a" } else { "b" }}"), () => {
+    sync_time = each(20ms, 1s)
+    set_disk_fault(:slow(sync_time))
+    process = start_command(command)
+    wait(sync_time / 2 + sync_time * each(1..24))
+    process.signal(:term)
+    held = Peers.orders.size
+    expect process.wait_for_exit(1m) is 0 | 143
+    wait(1m)
+    expect Peers.orders.size == held
+    expect follow_ups().size + process.stdout().count(": ready") == held
+  })
+}
+
 test "two clerks can run it at once" {
   set_time_limit(120s)
   with_repairs(mixed_rows, () => {
