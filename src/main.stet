@@ -7,6 +7,7 @@ import client
 import io
 import sockets
 import tasks
+import server/wal
 import ./progress { Progress }
 import ./records { Records }
 import ./repairs { Repair }
@@ -52,16 +53,16 @@ fn complain(exit: Exit, message: LogLine) -> Exit {
 fn run(options: Options) -> Exit {
   // The worker gets the file's repairs only once they've been joined with the records, and saved.
   claim before worker.work(_, jobs, _) {
-    any records.open(_) returned journal {
+    any records.open(_) returned opened {
       any spelling.as_recorded(_, recorded) returned listed {
-        identical(recorded, journal.earlier)
-          and if journal.may_lack_sends {
+        identical(recorded, opened.0.earlier)
+          and if opened.0.may_lack_sends {
             any resuming.resume_after_loss(given, earlier) returned resumed {
-              given == listed and identical(earlier, journal.earlier) and resumed == jobs
+              given == listed and identical(earlier, opened.0.earlier) and resumed == jobs
             }
           } else {
             any resuming.resume(given, earlier) returned resumed {
-              given == listed and identical(earlier, journal.earlier) and resumed == jobs
+              given == listed and identical(earlier, opened.0.earlier) and resumed == jobs
             }
           }
       }
@@ -75,7 +76,7 @@ fn run(options: Options) -> Exit {
   services = Suppliers.from_env()
   typed = read_repairs(options.repairs.path())
   folder = options.records.path()
-  var journal = despite_stop(() => records.open(folder))
+  var (journal, log) = despite_stop(() => records.open(folder))
   listed = spelling.as_recorded(typed, journal.earlier)
   var jobs = if journal.may_lack_sends {
     Log.line("order-parts: the records are damaged, so each order is asked about before it's sent")
@@ -84,21 +85,23 @@ fn run(options: Options) -> Exit {
     resuming.resume(listed, journal.earlier)
   }
 
-  despite_stop(() => journal.save_repairs(jobs))
+  with wal.Wal = edit log { journal.save_repairs(jobs) }
 
   // If this run is killed, an old list mustn't pass for its own.
   follow_up_file: Path = "{folder}/follow-up.csv"
   despite_stop(() => io.remove(follow_up_file))
 
   // The report says what went wrong with each order, so the client needn't log every call.
-  with Http = client.new_pool(quiet: true), Records = take journal {
-    var failure: Exit? = none
-    worker.work(services, edit jobs, listed.size) catch e {
-      failure = complain(:cannot_write, "stopped, since the records can't be written: {e}")
-    }
+  with Http = client.new_pool(quiet: true), wal.Wal = edit log, Records = take journal {
+    records.while_syncing(() => {
+      var failure: Exit? = none
+      worker.work(services, edit jobs, listed.size) catch e {
+        failure = complain(:cannot_write, "stopped, since the records can't be written: {e}")
+      }
 
-    exit = despite_stop(() => tell_clerk(jobs, listed.size, follow_up_file))
-    failure else exit
+      exit = despite_stop(() => tell_clerk(jobs, listed.size, follow_up_file))
+      failure else exit
+    })
   }
 }
 

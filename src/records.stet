@@ -2,6 +2,7 @@
 import bytes { Bytes }
 import error
 import io
+import tasks
 import server/wal
 import ./orders { Order, State }
 import ./repairs { Repair, name_key }
@@ -13,12 +14,11 @@ type Entry =
 
 Entry is Bytes { is_saved = true }
 
-// An entry is on the disk by the time that its call returns, and no other task runs meanwhile.
-pub shared port Records = Journal { save_state }
+pub shared port Records = Journal { add_state, save_tally }
 
 pub type Journal {
-  log: wal.BlockingLog,
-  tally: Tally,
+  tally: Tally,        // Of every entry that has been added.
+  saved_tally: Tally,  // Of those that are known to be on the disk.
   tally_file: io.File,
   pub readonly may_lack_sends: Bool,  // An order that `earlier` doesn't show as sent may have been.
   pub readonly earlier: Map<Text, Repair>,  // As earlier runs left them, by their name_key.
@@ -27,7 +27,7 @@ pub type Journal {
   claim every _, repair in @earlier { repair.are_references_distinct() }
 
 // No other run can open the folder until this one ends.
-pub fn open(folder: Path) -> Journal {
+pub fn open(folder: Path) -> (Journal, wal.Writer) {
   // Starting afresh in a folder whose name was mistyped would buy everything again.
   if not io.exists(folder) {
     fail error.other("the records folder doesn't exist. If this is the first run, make it")
@@ -36,8 +36,13 @@ pub fn open(folder: Path) -> Journal {
   tally_path: Path = "{folder}/orders.tally"
   make_tally_if_missing(tally_path, folder)
 
+  // The log won't open if it's shorter than this file says. The tally shows the same loss, after a
+  // kill too, and lets the run carry on.
+  io.remove("{folder}/orders.end", durable: false)
+
   var history = History {}
-  log = wal.open_blocking(folder, "orders", record => history.replay(record))
+  var log = wal.open(folder, "orders", record => history.replay(record))
+  log.disable_checkpoints()
   tally_file = io.open_to_write(tally_path, create: false)
   loss = history.tally.loss_since(tally_file.read_all())
   if loss is :repairs {
@@ -46,13 +51,15 @@ pub fn open(folder: Path) -> Journal {
     )
   }
 
-  Journal {
-    log,
+  journal = Journal {
     tally: history.tally,
+    saved_tally: history.tally,
     tally_file,
     may_lack_sends: loss is not :nothing,
     earlier: history.repairs,
   }
+
+  (journal, log)
 }
 
 // New records get their tally before their log. So a log that's found without one may have lost
@@ -65,7 +72,8 @@ fn make_tally_if_missing(path: Path, folder: Path) {
   io.save_new(path, contents) catch io.Error { reason: :exists, .. } {}  // Another run made it.
 }
 
-// Saves those of the repairs that are new or have changed.
+// Adds those of the repairs that are new or have changed. They reach the disk before any later
+// state does.
 pub fn Journal.save_repairs(edit self, jobs: [Repair]) {
   claim if succeeds {
     every job in jobs {
@@ -75,31 +83,88 @@ pub fn Journal.save_repairs(edit self, jobs: [Repair]) {
   }
 
   changed = jobs.filter(repair => @earlier.get(name_key(repair.name)) != repair)
-  if not changed.is_empty() { @add(:listed(changed)) }
+  if not changed.is_empty() { _ = @add(:listed(changed)) }
 }
 
-fn Journal.save_state(edit self, reference: Str, state: State) fails error.Error {
+// Runs `work` while another task syncs the log. A sync that held up every task would hold up the
+// news of a stop too. This task outlasts a stop, so that `work` can still save what it knows.
+pub fn while_syncing<R>(work: fn() -> R) -> R {
+  finished = tasks.Notify.new()
+  (outcome, _) = tasks.all(
+    () => {
+      answer = work()
+      finished.wake_all()
+      answer
+    },
+    () => tasks.uncanceled(forever, () => {
+      tasks.cancel_on_wake(finished, () => wal.run_writer(_ => false, _ => true))
+    }),
+  )
+
+  outcome
+}
+
+// Returns once the state, and every entry before it, is on the disk. Call it in while_syncing.
+pub fn save_state(reference: Str, state: State) {
   claim if succeeds {
-    any Journal.add(_, entry) returned _ {
-      entry is :changed(saved_reference, saved_state)
-        and saved_reference == reference
-        and saved_state == state
+    any Records.add_state(added_reference, added_state) returned added {
+      added_reference == reference
+        and added_state == state
+        and wal.wait_synced(added.0) returned true
     }
   }
 
-  @add(:changed(reference, state))
-
-  // This isn't synced, which would double the time that a save takes.
-  as_cleanup(() => @tally_file.write_at(0, @tally.encode())) catch e { fail error.other("{e}") }
-}
-
-fn Journal.add(edit self, entry: Entry) {
-  claim if succeeds {
-    any wal.BlockingLog.append(_, record) returned _ { bytes.spells(record, entry) }
+  // A tally that got ahead of the disk would make a power cut look like damage.
+  claim before Records.save_tally(saved) {
+    any Records.add_state(_, _) returned added {
+      added.1 == saved and wal.wait_synced(added.0) returned true
+    }
   }
 
-  as_cleanup(() => @log.append(bytes.encode(entry)))
+  (number, tally) = Records.add_state(reference, state)
+  if not tasks.uncanceled(forever, () => wal.wait_synced(number)) {
+    fail error.other("the disk didn't confirm a write")
+  }
+
+  Records.save_tally(tally)
+}
+
+// Returns the entry's number in the log, and the tally up to it.
+fn Journal.add_state(edit self, reference: Str, state: State) -> (Int, Tally) fails error.Error {
+  claim if succeeds {
+    any Journal.add(_, entry) returned number {
+      number == result.0
+        and entry is :changed(added_reference, added_state)
+        and added_reference == reference
+        and added_state == state
+    }
+  }
+
+  number = @add(:changed(reference, state))
+  (number, @tally)
+}
+
+fn Journal.save_tally(edit self, tally: Tally) fails error.Error {
+  if tally.changes <= @saved_tally.changes { return }  // A later entry's task got here first.
+  @saved_tally = tally
+
+  // This isn't synced, which would double the time that a save takes.
+  tasks.uncanceled(forever, () => @tally_file.write_at(0, tally.encode())) catch e {
+    fail error.other("{e}")
+  }
+}
+
+fn Journal.add(edit self, entry: Entry) -> Int {
+  claim if succeeds {
+    any wal.write(record) returned number { number == result and bytes.spells(record, entry) }
+  }
+
+  number = tasks.uncanceled(forever, () => wal.write(bytes.encode(entry))) catch e {
+    fail error.other("the log can't be added to: {e}")
+  }
+
   count(edit @tally, entry)
+  number
 }
 
 fn count(edit tally: Tally, entry: Entry) {

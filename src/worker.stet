@@ -7,7 +7,7 @@ import ./progress {
   Progress, ThisRepair, await_other_orders, is_told_to_stop, sleep_unless_called_off,
   sleep_unless_stopped,
 }
-import ./records { Records }
+import ./records
 import ./repairs { Repair }
 import ./suppliers { Answer, Suppliers }
 
@@ -102,13 +102,13 @@ fn see_through(services: Suppliers, edit order: Order, may_order: Bool) {
   // The denial counts only if it was asked for 30 s after the send had ended, or after this run
   // took the order up. Nor do the records free an order for a later run any sooner.
   claim before Suppliers.place(_, _) { is_free_to_send((old order).state) }
-  claim before Records.save_state(_, state) {
+  claim before records.save_state(_, state) {
     state is not :not_ordered or is_free_to_send((old order).state)
   }
 
   // Each time that it's sent, the records' latest word on it is that it's uncertain.
   claim before Suppliers.place(_, _) {
-    last Records.save_state(_, state) returned _ and state is :uncertain
+    last records.save_state(_, state) returned _ and state is :uncertain
   }
 
   claim if not may_order { Suppliers.place never called }
@@ -121,7 +121,7 @@ fn see_through(services: Suppliers, edit order: Order, may_order: Bool) {
   claim before Suppliers.place(_, named) { is_same_purchase(named, old order) }
   claim before Suppliers.status(_, named) { is_same_purchase(named, old order) }
   claim before Suppliers.cancel(_, named) { is_same_purchase(named, old order) }
-  claim before Records.save_state(reference, _) { reference == (old order).reference }
+  claim before records.save_state(reference, _) { reference == (old order).reference }
 
   // An order that's lost calls its repair off before the others stop waiting for it.
   claim before await_other_orders() { is_any_loss_passed_on() }
@@ -136,11 +136,11 @@ fn see_through(services: Suppliers, edit order: Order, may_order: Bool) {
     }
   }
 
-  // Nothing is placed after a stop. The worker looks for one after each save, which holds up the
-  // news of it, and just before it sends.
+  // Nothing is placed after a stop. The worker looks for one after each save, and just before it
+  // sends.
   claim before Suppliers.place(_, _) {
     last is_told_to_stop returned false
-      and after Records.save_state(_, _) returned _ { sleep_unless_called_off returned true }
+      and after records.save_state(_, _) returned _ { sleep_unless_called_off returned true }
   }
 
   await_decision(services, edit order, 0s)  // An earlier run may have sent it.
@@ -172,17 +172,17 @@ fn place(services: Suppliers, edit order: Order) -> Answer? {
 
   // An order is in the records before it's sent.
   claim before Suppliers.place(_, sent) {
-    Records.save_state(sent.reference, :uncertain) returned _
+    records.save_state(sent.reference, :uncertain) returned _
   }
 
   answer = try in_turn(order.supplier, () => {
     if ThisRepair.is_called_off() { return none }
 
     // This is saved first, since the program could be killed at any time during the call.
-    Records.save_state(order.reference, :uncertain)
+    records.save_state(order.reference, :uncertain)
     order.state = :uncertain
 
-    // The save held up every task, so give a stop that came meanwhile the chance to be noticed.
+    // Give a stop that came as the save ended the chance to be noticed.
     if not sleep_unless_called_off(1ms) {
       move_to(edit order, :not_ordered)
       return none
@@ -265,7 +265,7 @@ fn learn(edit order: Order, answer: Answer, waited: Duration) {
 fn move_to(edit order: Order, state: State) {
   if state == order.state { return }
   order.state = state
-  Records.save_state(order.reference, state)
+  records.save_state(order.reference, state)
 
   // Nothing is canceled until the reason is saved, so a later run can't take the repair up again.
   if state.is_lost { ThisRepair.call_off() }
