@@ -734,6 +734,16 @@ test "a stop places nothing new and lists what's open, and the next run finishes
   })
 }
 
+test "an order that a stop cut short isn't said to be canceled" {
+  with_repairs(["R1,mute belt,1,a"], () => {
+    process = start_command(command)
+    wait(2s)
+    process.signal(:term)
+    expect process.wait_for_exit(1s) == 143
+    expect follow_up_rows()[0][7] == "no answer before the worker stopped"
+  })
+}
+
 test "orders that are waiting for their turn aren't placed after a stop" {
   with_repairs(List.filled_by(300, i => "R{i},late part {i},1,a"), () => {
     process = start_command(command)
