@@ -58,6 +58,12 @@ pub fn expect_true(repair: [Part], report: Str, listed: [Text]) {
   if is_reported(repair, "ready", report) { expect has_every_part }
   if is_reported(repair, "canceled", report) { expect not repair.any(part => part.is_owed()) }
 
+  // Nothing that's said of a part suggests that it was canceled, if the shop may have to pay.
+  for part in repair.filter(part => part.is_owed()) {
+    expect not report.lines()
+      .any(line => line.contains(" {part.name} from ") and line.contains("cancel"))
+  }
+
   // Only a part of its own calls a repair off.
   if not repair.any(part => part.status == "unavailable") {
     expect not repair.any(part => part.status == "canceled")
