@@ -90,7 +90,9 @@ fn Suppliers.call(self, order: Order, path: Url, request: web.Request) -> Answer
     :response(response) => read_response(response, order.reference, Clock.now())
     :not_sent(cause) => if cause.is_lasting() { :refused(trouble) } else { :busy(trouble) }
     :invalid(_) => :refused(trouble)
-    :timed_out | :lost(_) | :truncated(_, _) | :too_large(_, _) | :canceled(_) => :unknown(trouble)
+    :timed_out | :lost(_) | :truncated(_, _) | :too_large(_, _) => :unknown(trouble)
+    // The client says "canceled" of the call, which a clerk would take to mean the order.
+    :canceled(_) => :unknown(Trouble { reason: "no answer before the worker stopped" })
   }
 }
 
