@@ -23,6 +23,8 @@ import ./worker
 claim never uses Suppliers.place except [worker.see_through]
 claim never uses Suppliers.cancel except [worker.see_through]
 claim never uses network except [Suppliers.place, Suppliers.status, Suppliers.cancel]
+claim never uses records.save_state except [worker.see_through]
+claim never uses Records.add_state except [records.save_state]
 claim never uses Progress.call_off except [worker.see_through]
 
 // Orders the parts for a file of repairs.

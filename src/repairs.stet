@@ -62,7 +62,10 @@ pub fn Repair.loose_ends(self) -> List<Order> {
   }
 
   // The clerk isn't sent after anything else.
-  claim every order in result { @orders.has(order) and order.state.may_stand }
+  claim every order in result {
+    @orders.has(order) and order.state is :uncertain | :pending | :confirmed
+  }
+
   claim if @orders.all(order => order.state is :confirmed) { result.is_empty() }
 
   if @outcome() is :ready { [] } else { @orders.filter(order => order.state.may_stand) }

@@ -59,6 +59,21 @@ spec fn is_reported_lost() -> Bool {
     or Suppliers.cancel returned :reported(:unavailable | :canceled)
 }
 
+spec fn is_reported_confirmed() -> Bool {
+  Suppliers.place returned :reported(:confirmed)
+    or Suppliers.status returned :reported(:confirmed)
+    or Suppliers.cancel returned :reported(:confirmed)
+}
+
+// Whether an order that has become confirmed, unavailable or canceled was reported to be.
+spec fn is_suppliers_word(state: State, initial: State) -> Bool {
+  state == initial or match state {
+    :confirmed => is_reported_confirmed()
+    :unavailable | :canceled => is_reported_lost()
+    else => true
+  }
+}
+
 spec fn is_any_loss_passed_on() -> Bool { not is_reported_lost() or ThisRepair.call_off called }
 
 spec fn no_send_is_in_doubt() -> Bool {
@@ -111,6 +126,11 @@ fn see_through(services: Suppliers, edit order: Order, may_order: Bool) {
     last records.save_state(_, state) returned _ and state is :uncertain
   }
 
+  // The state that's left for the report and the list is true to what the supplier said. So a part
+  // isn't counted as there, and an order isn't dropped from the list, on anyone else's word.
+  claim is_suppliers_word(order.state, (old order).state)
+  claim if order.state is :not_ordered { is_free_to_send((old order).state) }
+
   claim if not may_order { Suppliers.place never called }
 
   // An order is canceled only once its own repair has been called off.
@@ -154,8 +174,11 @@ fn see_through(services: Suppliers, edit order: Order, may_order: Bool) {
 fn obtain(services: Suppliers, edit order: Order) {
   proved require order.state is :not_ordered
   claim if succeeds { is_any_loss_passed_on() }
+  claim is_suppliers_word(order.state, :not_ordered)
+  claim if order.state is :not_ordered { is_free_to_send(:not_ordered) }
 
   for attempt in 1..=max_sends {
+    invariant is_free_to_send(:not_ordered)
     invariant order.state is :not_ordered and is_any_loss_passed_on()
 
     answer = place(services, edit order) else return
@@ -198,6 +221,7 @@ fn place(services: Suppliers, edit order: Order) -> Answer? {
 
 // Asks about an order for as long as it's uncertain or pending.
 fn await_decision(services: Suppliers, edit order: Order, first_retry_after: Duration) {
+  claim is_suppliers_word(order.state, (old order).state)
   claim if order.state is :not_ordered {
     (old order).state is :not_ordered or is_denied_after_wait()
   }
@@ -210,7 +234,7 @@ fn await_decision(services: Suppliers, edit order: Order, first_retry_after: Dur
   started = read_clock()
   var retry_after = first_retry_after
   for attempt in 1..=max_questions {
-    invariant is_any_loss_passed_on()
+    invariant is_any_loss_passed_on() and is_suppliers_word(order.state, (old order).state)
 
     if order.state is not :uncertain | :pending { return }
     if not sleep_unless_called_off(pause(attempt, retry_after)) { return }
@@ -238,10 +262,17 @@ fn withdraw(services: Suppliers, edit order: Order) {
     Suppliers.cancel returned :reported(:canceled | :unavailable | :no_such_order)
   }
 
+  claim is_suppliers_word(order.state, (old order).state)
+  claim if order.state is :not_ordered {
+    (old order).state is :not_ordered or is_denied_after_wait()
+  }
+
   if not order.state.may_stand { return }
 
   started = read_clock()
   for attempt in 1..=max_cancels {
+    invariant order.state.may_stand and is_suppliers_word(order.state, (old order).state)
+
     waited = read_clock() - started
     answer = in_turn(order.supplier, () => services.cancel(order)) else return
     learn(edit order, answer, waited)
