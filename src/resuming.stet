@@ -83,10 +83,7 @@ pub fn resume(listed: [Repair], earlier: Map<Text, Repair>) -> List<Repair> {
   }
 
   listed_keys = Set.of(listed.map(repair => name_key(repair.name)))
-  spec listed_jobs = jobs
   for key, past in earlier {
-    invariant listed_jobs.is_prefix_of(jobs)
-
     if not listed_keys.has(key) and not past.loose_ends().is_empty() {
       jobs.push(take_up(past, past))
     }

@@ -33,6 +33,8 @@ pub fn as_recorded(listed: [Repair], earlier: Map<Text, Repair>) -> List<Repair>
   var repairs = List<Repair>()
   for done, typed in listed {
     invariant repairs.size == done
+
+    // Each repair so far has the records' name, if they have one for it.
     invariant every i in 0..done { is_named_as_before(repairs[i], listed[i], earlier) }
 
     repairs.push(match keys.get(unicode.name_key(typed.name)) {
