@@ -10,6 +10,20 @@
 - **What if the shop keeps a part that was too late to cancel?** An order leaves the follow-up list
   only when its supplier reports it canceled or its repair becomes ready, so that one stays listed.
   The clerk has no way to dismiss it.
+- **Should every order be asked about before it's first sent?** Today the records are trusted unless
+  they show damage. So a folder that's emptied, or restored whole from a backup, has its orders sent
+  again, and only a supplier that recognizes the reference stops a second purchase. Asking first would
+  catch that, for one more call for each order.
+- **Can a supplier's address change?** Today it can, so nothing notices if a or b is pointed at the
+  other company. An uncertain order is then denied there and bought again. The records could keep the
+  addresses and refuse others, but then a supplier that moves would need a way to say so.
+- **Should a ready repair be checked again?** Today it isn't, so it's still reported ready after one
+  of its orders is canceled by phone, or if its name and rows are used again for a new job. Checking
+  would catch the first, for a call for each part in each run.
+- **Does a shop list over 256 repairs at once?** The rest wait for one of those to end. If they're all
+  held up at one supplier, that's minutes, even for a repair that needs only the other.
+- **Is the follow-up list opened in Excel?** It's UTF-8 with no byte-order mark, which suits scripts,
+  but Excel needs that mark to show accented letters.
 
 ## Rules that must always hold
 1. Nothing is bought twice, even if the worker is killed, run again or run twice at once, or the log
@@ -44,7 +58,8 @@
 - A refusal, such as a 401, isn't retried in that run. Retry-After is obeyed, up to five minutes,
   except that it doesn't hold back an order's first cancellation, or the calls about other orders.
 - It works on 256 repairs at a time, with at most 16 calls open to each supplier.
-- A stop abandons the calls that are open, and makes no more, not even to cancel.
+- A stop abandons the calls that are open, and makes no more, not even to cancel. If it's still
+  reading the file, it reports just the earlier repairs that have orders to follow up.
 - If the records have lost the states of some orders, a run takes every order that they don't show as
   sent to be uncertain. So it asks first, which takes 30 s for each 256 repairs, and those rows can't
   be changed until it has.

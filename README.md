@@ -75,15 +75,17 @@ The proofs cover one run at a time, and take a supplier at its word.
 - A call is taken not to have been carried out only if it was never sent, or got a 400, 401, 403, 404,
   422 or 429. A status is believed only from an answer that names the order. That each call goes to
   the right supplier and path, and that the HTTP client doesn't repeat it, are only tested.
-- An order is sent only after it has been added to the log as uncertain.
+- An order is sent only after it has been added to the log as uncertain, and the log has said that
+  the entry is on the disk.
 - An entry that's read from the log is the one that was saved, and changes just the repairs or the
   order that it names. A log in which one reference names two orders is refused, which is checked as
   it's read. That every entry reaches the disk and is read again, in order, is left to Stet's
   server/wal, and is only tested here. So is noticing damage.
-- The worker gets a repair only after it has been looked up in the records by its name. Every order
-  that they show as sent keeps its supplier, quantity and state, except that a confirmation may be
-  asked for again. If they may have lost their end, all that's proved is that no order is taken to be
-  unsent. Reading the file, and that a retyped name gives the same reference, are only tested.
+- The worker gets a repair only after it has been looked up in the records by its name, as Stet's
+  unicode.name_key compares names. Every order that they show as sent keeps its supplier, quantity and
+  state, except that a confirmation may be asked for again. If they may have lost their end, all that's
+  proved is that no order is taken to be unsent. Reading the file, and that its rows reach that lookup
+  unchanged but for a retyped part's reference, are only tested.
 
 **Canceling**
 - An order is canceled only after its repair has been called off. A repair is called off only if it
@@ -95,9 +97,12 @@ The proofs cover one run at a time, and take a supplier at its word.
 
 **Stopping**
 - An order is sent only if the worker has looked for a stop since saving it, and found none. That a
-  signal is seen as a stop, and that the list is then written, are only tested.
+  signal is seen as a stop, and promptly, and that the list is then written, are only tested.
 
 **Reporting**
+- In a run, an order becomes confirmed only if its supplier has said so, and unavailable or canceled
+  only if it has said one of those. One that may have gone through goes back to "not ordered" only
+  when it's free to be sent again, as above.
 - A repair counts as ready exactly when all its orders are confirmed, and as canceled only if none
   is confirmed, pending or uncertain.
 - The orders chosen for follow-up are exactly those that are uncertain, pending, or confirmed for a
@@ -108,10 +113,10 @@ The proofs cover one run at a time, and take a supplier at its word.
 
 ## What's only tested
 The rest, including the pauses and Retry-After. The tests run the whole program against fake suppliers
-that would sell a part twice, with lost and late calls, stops, kills, power cuts, a failing disk and
-two runs at once. Some run generated files of up to six rows, through up to four runs, and judge them
+that would sell a part twice, with lost and late calls, stops, kills, power cuts, a slow or failing
+disk and two runs at once. Some run generated files of up to six rows, through up to four runs, and judge them
 by src/shop_model.tests. One cuts or changes a small log at each of its bytes. test/run.py runs the
-built program over real sockets. By hand, 100,000 repairs of three parts took 112 s and 200 MB against
+built program over real sockets. By hand, 100,000 repairs of three parts took 99 s and 200 MB against
 local suppliers.
 
 All of this relies on the suppliers keeping their contract, above all its 30 s limit on late orders.
