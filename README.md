@@ -49,14 +49,15 @@ A call times out after 10 s. In one run, an order is sent up to 5 times, asked a
 after each, and canceled up to 15 times. The pauses double from 1 s to 30 s.
 
 ## Damage to the records
-The records are a log, in orders.0 and orders.1, and a tally of its entries, in orders.tally. A kill or
-a power cut doesn't damage them. If something else does:
+The records are a log, in orders.0 and orders.1, and a tally of its entries, in orders.tally. The log
+also leaves orders.end, which isn't needed. A kill or a power cut doesn't damage the records. If
+something else does:
 
 | Damage | What the next run does |
 |-|-|
-| The log's end is cut off or garbled, or the log is an older copy, but it still names every repair | It says so, and asks for each order's status before sending it. |
+| The log's end is cut off or garbled, or the log is an older copy, and it has lost only what became of some orders | It says so, and asks for each order's status before sending it. |
 | The tally is empty, garbled or missing | The same. |
-| The log has lost whole repairs, or has been removed | It refuses to start. List every recent repair in the file and empty orders.tally, and it asks about each order. |
+| The log has lost a run's new or changed repairs, or has been removed | It refuses to start. List every recent repair in the file and empty orders.tally, and it asks about each order. |
 | The log is garbled before its end, or has been emptied | It refuses to start. Restore a backup or remove both files, and then do as in the row above. |
 
 **It can't notice** a loss if the log and the tally are both removed, or both set back. That happens if
